@@ -1,0 +1,14 @@
+# Notes
+
+## Open questions
+- **Can a strand that was drawn inside a rigid piece be claimed later?** The spec says that it "scores nothing", and also that whoever stiffens a group "claims its unclaimed strands". Here, drawing it scores nothing, and it lies unclaimed until its piece is stiffened into a larger one. It then counts like any other strand. The other reading is that it never counts.
+- **May strands cross?** Here they may, and a crossing isn't a joint, since rigidity is judged from the connections alone.
+- **When does the game end?** Here it ends when all the dots are one rigid piece, since nothing can score after that.
+
+## Rules that must always hold
+1. A group is called rigid exactly when its connections would hold it rigid with the dots in general position.
+2. When I stiffen a group, I get all of its unclaimed strands, and no others.
+3. Drawing a strand inside a piece that's already rigid scores nothing.
+4. A strand that I've claimed is mine for good, and counts once.
+5. We take turns, one new strand each, and a mistyped or refused move costs me nothing.
+6. After each turn I'm shown every piece that still hinges, and where.
