@@ -1,0 +1,61 @@
+// Dots, sets of dots, and the strands that join them.
+
+pub const max_dots = 26  // Each dot is named by a letter.
+
+pub type Dot = Int where 0 <= it < max_dots
+
+// It takes three dots to make anything that can be stiffened.
+pub type DotCount = Int where 3 <= it <= max_dots
+
+pub fn letter(dot: Dot) -> Char { Char(u8(Int('A') + dot)) }
+
+pub type DotSet { bits: u32 }
+
+pub fn DotSet.new() -> DotSet { DotSet { bits: 0 } }
+
+pub fn DotSet.has(self, dot: Dot) -> Bool { ((@bits >> dot) & 1) == 1 }
+
+pub fn DotSet.plus(self, dot: Dot) -> DotSet { DotSet { bits: @bits | (u32(1) << dot) } }
+
+pub fn DotSet.minus(self, dot: Dot) -> DotSet { DotSet { bits: @bits & ~(u32(1) << dot) } }
+
+pub fn DotSet.has_all(self, other: DotSet) -> Bool { (other.bits & ~@bits) == 0 }
+
+// Whether both ends of the strand are in the set.
+pub fn DotSet.spans(self, strand: Strand) -> Bool { @has(strand.low) and @has(strand.high) }
+
+pub fn DotSet.count(self) -> Int { @bits.count_ones() }
+
+pub DotSet is Shown {
+  fn text(self) -> Text {
+    var letters = ""
+    for dot in 0..max_dots {
+      if @has(dot) { letters.push_char(letter(dot)) }
+    }
+
+    letters
+  }
+}
+
+// The ends are kept in order, so that AB and BA are the same strand.
+pub data Strand { low: Dot, high: Dot } where low < high
+
+pub fn Strand.between(one: Dot, other: Dot) -> Strand? {
+  if one == other { none } else { Strand { low: min(one, other), high: max(one, other) } }
+}
+
+pub fn Strand.ends(self) -> DotSet { DotSet().plus(@low).plus(@high) }
+
+pub Strand is Shown {
+  fn text(self) -> Text { "{letter(@low)}{letter(@high)}" }
+}
+
+// Every strand that fits on a sheet of this many dots, in alphabetical order.
+pub fn all_strands(dot_count: DotCount) -> List<Strand> {
+  var strands = List<Strand>()
+  for low in 0..dot_count {
+    for high in low + 1..dot_count { strands.push(Strand { low, high }) }
+  }
+
+  strands
+}
