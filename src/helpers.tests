@@ -1,0 +1,8 @@
+import ./dots { Strand }
+
+// The strand with a name such as "AB".
+pub fn named(name: Str) -> Strand {
+  Strand.between(Int(name[0] - 'A'), Int(name[1] - 'A')) else panic("two different letters")
+}
+
+pub fn all_named(names: Str) -> List<Strand> { names.words().map(name => named(name)) }
