@@ -1,4 +1,5 @@
-import ./dots { Strand }
+import random
+import ./dots { DotCount, Strand, all_strands }
 
 // The strand with a name such as "AB".
 pub fn named(name: Str) -> Strand {
@@ -6,3 +7,9 @@ pub fn named(name: Str) -> Strand {
 }
 
 pub fn all_named(names: Str) -> List<Strand> { names.words().map(name => named(name)) }
+
+pub fn shuffled_strands(dot_count: DotCount, seed: Int) -> List<Strand> {
+  var strands = all_strands(dot_count), rng = random.new(seed)
+  rng.shuffle(edit strands)
+  strands
+}

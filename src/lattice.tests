@@ -1,4 +1,6 @@
-import ./helpers { all_named, named }
+import ./dots { DotCount, all_strands }
+import ./helpers { all_named, named, shuffled_strands }
+import ./model { Framework }
 
 fn lattice_of(names: Str) -> Lattice {
   var lattice = Lattice()
@@ -42,4 +44,36 @@ test "pieces hinge at the dots that they share" {
   hinges = lattice_of("AB BC AC CD DE CE CF FZ XY").hinges()
   expect hinges.map(hinge => "{hinge.dot}: {names_of(hinge.pieces)}")
     == ["2: ABC CDE CF", "5: CF FZ"]
+}
+
+fn add_to_both(edit lattice: Lattice, edit framework: Framework, strand: Strand) {
+  was_held = framework.holds(strand.low, strand.high)
+  framework.add(strand)
+  effect = lattice.add(strand)
+  expect (effect is :redundant) == was_held
+  expect names_of(lattice.pieces) == framework.piece_names().join(" ")
+}
+
+// Tries every subset of the remaining strands, and returns how many there were.
+fn compare_every_web(lattice: Lattice, framework: Framework, remaining: [Strand]) -> Int {
+  var webs = 1
+  for at, strand in remaining {
+    var next_lattice = copy lattice, next_framework = copy framework
+    add_to_both(edit next_lattice, edit next_framework, strand)
+    webs += compare_every_web(next_lattice, next_framework, remaining[at + 1..])
+  }
+
+  webs
+}
+
+test "every web on six dots has the pieces that linear algebra finds" {
+  expect compare_every_web(Lattice(), Framework(6), all_strands(6)) == 32_768
+}
+
+test "a web of any size has them too, in any order" (dot_count: DotCount, seed: Int) {
+  var lattice = Lattice(), framework = Framework(dot_count)
+  for strand in shuffled_strands(dot_count, seed) {
+    add_to_both(edit lattice, edit framework, strand)
+    if framework.is_rigid() { break }
+  }
 }
