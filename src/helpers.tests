@@ -1,5 +1,6 @@
 import random
 import ./dots { DotCount, Strand, all_strands }
+import ./game { Game }
 
 // The strand with a name such as "AB".
 pub fn named(name: Str) -> Strand {
@@ -12,4 +13,10 @@ pub fn shuffled_strands(dot_count: DotCount, seed: Int) -> List<Strand> {
   var strands = all_strands(dot_count), rng = random.new(seed)
   rng.shuffle(edit strands)
   strands
+}
+
+pub fn game_after(dot_count: DotCount, names: Str) -> Game {
+  var game = Game(dot_count)
+  for strand in all_named(names) { _ = game.play(strand) }
+  game
 }
