@@ -1,0 +1,101 @@
+// The words that the referee says.
+import ./command { Mistake }
+import ./dots { DotSet, Strand, letter }
+import ./game { Cook, Game, Refusal, Turn }
+
+pub const help = """
+  Take turns joining two dots with a strand. A four-sided frame wobbles, but a
+  triangle can't. If your strand stops a group from flexing, you claim all of
+  that group's unclaimed strands. A strand inside a piece that's already rigid
+  scores nothing, and stays unclaimed until that piece grows. Strands may cross,
+  and don't stick where they do. When the whole sheet is rigid, the cook with
+  more strands wins.
+
+    A C     join dots A and C (ac and a-c work too)
+    board   show the sheet again
+    help    show these rules
+    quit    leave the game
+  """
+
+pub fn turn(played: Turn) -> Text {
+  opening = "{played.cook.title} draws {played.strand}"
+  match played.effect {
+    :loose => "{opening}. Nothing stiffens."
+    :redundant => "{opening} inside a piece that's already rigid, and scores nothing."
+    :stiffened(piece) => {
+      count = played.claimed.size.with_noun("strand", "strands")
+      "{opening}, and {piece} sets hard! That claims {count}: {strand_names(played.claimed)}."
+    }
+  }
+}
+
+// Who has which strands, and what can still move.
+pub fn position(game: Game) -> Text {
+  var lines = Cook.all.map(cook => holding(game, cook))
+  if not game.is_over() {
+    lines.push(holding(game, none))
+    lines.append(moving_parts(game))
+  }
+
+  lines.join("\n")
+}
+
+fn holding(game: Game, owner: Cook?) -> Text {
+  strands = game.drawn.filter(each => each.owner == owner).map(each => each.strand)
+  count = "{strands.size}".pad_start(2)
+  row(owner?.title else "Unclaimed", "{count}  {strand_names(strands)}")
+}
+
+fn moving_parts(game: Game) -> List<Text> {
+  var lines = List<Text>()
+  if not game.lattice.pieces.is_empty() {
+    lines.push(row("Pieces", piece_names(game.lattice.pieces)))
+  }
+
+  hinges = game.lattice.hinges()
+  if hinges.is_empty() { lines.push(row("Hinges", "none")) }
+  for hinge in hinges {
+    lines.push(row("Hinge at {letter(hinge.dot)}", piece_names(hinge.pieces)))
+  }
+
+  var bare = List<Text>()
+  for dot in 0..game.dot_count {
+    if game.lattice.pieces_at(dot).is_empty() { bare.push("{letter(dot)}") }
+  }
+
+  if not bare.is_empty() { lines.push(row("Bare dots", bare.join(" "))) }
+  lines
+}
+
+fn row(label: Str, contents: Str) -> Text { "  {label.pad_end(12)}{contents}".trim_end() }
+
+fn strand_names(strands: [Strand]) -> Text { strands.map(strand => "{strand}").sorted().join(" ") }
+
+// The largest piece comes first.
+fn piece_names(pieces: [DotSet]) -> Text {
+  pieces.map(piece => "{piece}").sorted_by(name => (-name.size, name[..])).join(", ")
+}
+
+pub fn prompt(game: Game) -> Text {
+  "{game.to_move.title}, join two dots from A to {letter(game.dot_count - 1)}:"
+}
+
+pub fn refusal(game: Game, strand: Strand, reason: Refusal) -> Text {
+  match reason {
+    :game_over => "The game is over."
+    :off_sheet => "There's no dot {letter(strand.high)} among these {game.dot_count}."
+    :already_drawn => "{strand} has already been drawn."
+  }
+}
+
+pub table mistake(kind: Mistake) -> Str {
+  :unknown  => "Type two dots, such as A C, or type help."
+  :same_dot => "A strand needs two different dots."
+}
+
+pub fn ending(game: Game) -> Text {
+  scores = Cook.all.map(cook => "{cook.title} {game.score(cook)}").join(", ")
+  if not game.is_over() { return "The cage is left unfinished: {scores}." }
+  verdict = if game.leader() is some(winner) { "{winner.title} wins!" } else { "It's a tie." }
+  "The cage is rigid: {scores}. {verdict}"
+}
