@@ -2,6 +2,7 @@
 import ./command { Mistake }
 import ./dots { DotSet, Strand, letter }
 import ./game { Cook, Game, Refusal, Turn }
+import ./picture
 
 pub const help = """
   Take turns joining two dots with a strand. A four-sided frame wobbles, but a
@@ -9,7 +10,7 @@ pub const help = """
   that group's unclaimed strands. A strand inside a piece that's already rigid
   scores nothing, and stays unclaimed until that piece grows. Strands may cross,
   and don't stick where they do. When the whole sheet is rigid, the cook with
-  more strands wins.
+  more strands wins. In the picture, strands are dotted until they're claimed.
 
     A C     join dots A and C (ac and a-c work too)
     board   show the sheet again
@@ -30,20 +31,22 @@ pub fn turn(played: Turn) -> Text {
 }
 
 // Who has which strands, and what can still move.
-pub fn position(game: Game) -> Text {
-  var lines = Cook.all.map(cook => holding(game, cook))
+pub fn position(game: Game, in_color: Bool) -> Text {
+  var lines = Cook.all.map(cook => holding(game, cook, in_color))
   if not game.is_over() {
-    lines.push(holding(game, none))
+    lines.push(holding(game, none, in_color))
     lines.append(moving_parts(game))
   }
 
   lines.join("\n")
 }
 
-fn holding(game: Game, owner: Cook?) -> Text {
+// In color, these rows are also the key to the picture.
+fn holding(game: Game, owner: Cook?, in_color: Bool) -> Text {
   strands = game.drawn.filter(each => each.owner == owner).map(each => each.strand)
   count = "{strands.size}".pad_start(2)
-  row(owner?.title else "Unclaimed", "{count}  {strand_names(strands)}")
+  line = row(owner?.title else "Unclaimed", "{count}  {strand_names(strands)}")
+  if in_color { picture.ink_of(owner).paint(line) } else { line }
 }
 
 fn moving_parts(game: Game) -> List<Text> {

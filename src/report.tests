@@ -14,7 +14,7 @@ test "a turn says what the strand did" {
 }
 
 test "a position lists the claims, the pieces and each hinge" {
-  expect position(game_after(9, "CD AB BC AC DE FG")).lines() == [
+  expect position(game_after(9, "CD AB BC AC DE FG"), in_color: false).lines() == [
     "  Amber        0",
     "  Cocoa        3  AB AC BC",
     "  Unclaimed    3  CD DE FG",
