@@ -1,25 +1,48 @@
 // The command: it reads the cooks' lines, and prints the referee's.
 import cli
 import io
+import random { Rng }
 import terminal
 import ./command
-import ./dots { DotCount }
+import ./dots { DotCount, Strand }
 import ./game { Game, Turn }
 import ./picture
 import ./report
+import ./search
+
+type Player = human | apprentice | chef | master
+
+const whole_game = Int.max_value()
 
 // The Caramel Cage: join dots with strands, and claim each group that you stop from flexing.
 data Options {
-  dots: DotCount = 8,  // how many dots are on the sheet
+  dots: DotCount = 8,      // how many dots are on the sheet
+  amber: Player = :human,  // who moves first
+  cocoa: Player = :chef,   // who moves second
+  seed: u64?,              // makes the computer's choices repeatable
 }
 
-Options is cli.Cli { dots as "-n --dots" }
+Options is cli.Cli { dots as "-n --dots", amber as "--amber", cocoa as "--cocoa" }
 
-// Asks until a strand has been played. Returns none if the cook quits, or the input ends.
-fn human_turn(edit game: Game, edit input: io.Reader, in_color: Bool) -> Turn? {
+type Session { game: Game, input: io.Reader, rng: Rng, in_color: Bool }
+
+// Returns none if a person quits, or the input ends.
+fn Session.next_strand(edit self, player: Player) -> Strand? {
+  match player {
+    :human => @ask()
+    :apprentice => @think(turns: 1)
+    :chef => @think(turns: 2)
+    :master => @think(turns: whole_game)
+  }
+}
+
+fn Session.think(edit self, turns: Int) -> Strand { search.choose(@game, turns, edit @rng) }
+
+// Asks until the cook names a strand that may be drawn.
+fn Session.ask(edit self) -> Strand? {
   loop {
-    Console.print(report.prompt(game))
-    line = try input.read_line()
+    Console.print(report.prompt(@game))
+    line = try @input.read_line()
     typed = command.parse(line) catch mistake {
       Console.print(report.mistake(mistake))
       continue
@@ -27,32 +50,41 @@ fn human_turn(edit game: Game, edit input: io.Reader, in_color: Bool) -> Turn? {
 
     match typed {
       :draw(strand) => {
-        reason = game.refusal(strand) else return game.play(strand)
-        Console.print(report.refusal(game, strand, reason))
+        reason = @game.refusal(strand) else return strand
+        Console.print(report.refusal(@game, strand, reason))
       }
-      :board => show_board(game, in_color)
+      :board => @show_board()
       :help => Console.print("\n{report.help}\n")
       :quit => return none
     }
   }
 }
 
-fn show_board(game: Game, in_color: Bool) {
-  Console.print("\n{picture.draw(game, in_color)}\n\n{report.position(game, in_color)}\n")
+fn Session.show_board(self) {
+  Console.print("\n{picture.draw(@game, @in_color)}\n\n{report.position(@game, @in_color)}\n")
 }
 
 fn run(options: Options) {
-  in_color = terminal.palette(:output) is :ansi16 | :ansi256 | :true_color
-  var game = Game(options.dots), input = io.stdin()
-  Console.print("THE CARAMEL CAGE\n\n{report.help}")
-  show_board(game, in_color)
-  while not game.is_over() {
-    turn = human_turn(edit game, edit input, in_color) else break
-    Console.print(report.turn(turn))
-    show_board(game, in_color)
+  var session = Session {
+    game: Game(options.dots),
+    input: io.stdin(),
+    rng: random.new(options.seed else Random.bytes(8).load_le64(0)),
+    in_color: terminal.palette(:output) is :ansi16 | :ansi256 | :true_color,
   }
 
-  Console.print(report.ending(game))
+  Console.print(
+    "THE CARAMEL CAGE: Amber ({options.amber.name}) against Cocoa ({options.cocoa.name})"
+  )
+  Console.print("\n{report.help}")
+  session.show_board()
+  while not session.game.is_over() {
+    player = if session.game.to_move is :amber { options.amber } else { options.cocoa }
+    strand = session.next_strand(player) else break
+    Console.print(report.turn(session.game.play(strand)))
+    session.show_board()
+  }
+
+  Console.print(report.ending(session.game))
 }
 
 fn main() -> u8 {

@@ -12,7 +12,7 @@ fn transcript(arguments: Str, input: [u8]) -> Text {
 
 test "two people play to the end, and see the hinges after each turn" with scenarios {
   with_program(() => {
-    output = transcript("--dots 3", "a b\r\nb c\nc a")
+    output = transcript("--dots 3 --cocoa human", "a b\r\nb c\nc a")
     expect output.contains("Cocoa draws BC. Nothing stiffens.\n")
     expect output.contains("  Hinge at B  AB, BC\n\nAmber, join two dots from A to C:\n")
     expect output.ends_with("The cage is rigid: Amber 3, Cocoa 0. Amber wins!\n")
@@ -30,7 +30,7 @@ test "a line that draws nothing leaves the turn with the same cook" with scenari
   )
 
   with_program(() => {
-    expect transcript("", "ab\n{line}\ncd\n")
+    expect transcript("--cocoa human", "ab\n{line}\ncd\n")
       .contains("{answer}\nCocoa, join two dots from A to H:\nCocoa draws CD.")
   })
 }
@@ -54,4 +54,19 @@ test "any input ends with the score" (input: List<u8>) with scenarios {
 test "a sheet has from 3 to 26 dots" with scenarios {
   arguments = each("--dots 2", "--dots 27", "--dots many")
   with_program(() => { expect run_command(arguments).exit_code == 2 })
+}
+
+test "the computer plays Cocoa unless told otherwise" with scenarios {
+  with_program(() => {
+    expect transcript("--dots 4", "ab\n").contains("Cocoa draws CD. Nothing stiffens.")
+  })
+}
+
+test "two computers finish a game, which its seed repeats" with scenarios {
+  with_program(() => {
+    output = transcript("--amber apprentice --seed 1", "")
+    expect output.contains("The cage is rigid")
+    expect output == transcript("--amber apprentice --seed 1", "")
+    expect output != transcript("--amber apprentice --seed 2", "")
+  })
 }

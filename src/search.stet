@@ -1,0 +1,96 @@
+// Chooses a move for the computer, by an alpha-beta search that plays by the referee's own rules.
+import random { Rng }
+import ./dots { DotSet, Strand, all_strands, max_dots }
+import ./game { Game }
+
+// A strand, and the net number of strands that it wins over the turns that were searched.
+data Choice { strand: Strand, gain: Int }
+
+// A strand, the number that it claims at once, and the game after it.
+data Trial { strand: Strand, claims: Int, after: Game }
+
+// More than anyone can gain.
+const unbeatable = max_dots * max_dots
+
+// Counting trials, and not time, makes a seed give the same game on every machine.
+const trials_per_move = 1_000_000
+
+type Search { strands: List<Strand>, trials_left: Int }
+type OutOfTrials {}
+
+// Looks up to `turns` ahead, or as far as its trials last. Ties are broken at random.
+pub fn choose(game: Game, turns: Int, edit rng: Rng, trials: Int = trials_per_move) -> Strand {
+  require not game.is_over()
+
+  var search = Search { strands: all_strands(game.dot_count), trials_left: trials }
+  rng.shuffle(edit search.strands)
+  turns_left = search.strands.size - game.drawn.size
+
+  var chosen = search.try_moves(game)[0].strand
+  for depth in 2..=min(turns, turns_left) {
+    best = search.best(game, depth, -unbeatable, unbeatable) catch OutOfTrials {} { break }
+    chosen = best.strand
+  }
+
+  chosen
+}
+
+// The gain is exact if it's between `floor` and `ceiling`. Outside those, one cook or the other has
+// a better move earlier on, so a bound will do.
+fn Search.best(edit self, game: Game, depth: Int, floor: Int, ceiling: Int) -> Choice {
+  if @trials_left <= 0 { fail OutOfTrials {} }
+
+  trials = @try_moves(game)
+  var best = Choice { strand: trials[0].strand, gain: -unbeatable }
+  for trial in trials {
+    var gain = trial.claims
+    if depth > 1 and not trial.after.is_over() {
+      gain -= @best(trial.after, depth - 1, gain - ceiling, gain - max(floor, best.gain)).gain
+    }
+
+    if gain > best.gain { best = Choice { strand: trial.strand, gain } }
+    if gain >= ceiling { break }
+  }
+
+  best
+}
+
+// Plays one move of each kind. Those that claim the most come first, which prunes the most.
+fn Search.try_moves(edit self, game: Game) -> List<Trial> {
+  var trials = List<Trial>()
+  for strand in distinct_moves(game, @strands) {
+    var after = copy game
+    turn = after.play(strand) catch _ { panic("the referee allowed this move") }
+    trials.push(Trial { strand, claims: turn.claimed.size, after })
+  }
+
+  @trials_left -= trials.size
+  trials.sort_by_int(trial => -trial.claims)
+  trials
+}
+
+// Moves of one kind lead to the same game, but for the dots' names. All the strands inside a piece
+// are alike, and so are dots that lie in the same pieces, which go by the first of them.
+type MoveKind = inside(DotSet) | between(Int, Int)
+
+// The first legal move of each kind.
+fn distinct_moves(game: Game, strands: [Strand]) -> List<Strand> {
+  pieces_by_dot = List.filled_by(game.dot_count, dot => game.lattice.pieces_at(dot))
+  first_alike = pieces_by_dot.map(pieces => pieces_by_dot.find(pieces) else panic("it's listed"))
+
+  var moves = List<Strand>(), kinds = List<MoveKind>()
+  for strand in strands {
+    (one, other) = (first_alike[strand.low], first_alike[strand.high])
+    kind: MoveKind = match pieces_by_dot[strand.low].first_where(piece => piece.has(strand.high)) {
+      some(piece) => :inside(piece)
+      none => :between(min(one, other), max(one, other))
+    }
+
+    if not kinds.has(kind) and game.refusal(strand) is none {
+      kinds.push(kind)
+      moves.push(strand)
+    }
+  }
+
+  moves
+}

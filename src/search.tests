@@ -1,0 +1,51 @@
+import ./helpers { game_after, named, shuffled_strands }
+
+// What a move gains, found by trying every line of play with nothing skipped.
+fn plain_gain(game: Game, strand: Strand, depth: Int) -> Int {
+  var after = copy game
+  claims = after.play(strand).claimed.size
+  if depth == 1 { claims } else { claims - plain_best(after, depth - 1) }
+}
+
+fn plain_best(game: Game, depth: Int) -> Int {
+  legal = all_strands(game.dot_count).filter(strand => game.refusal(strand) is none)
+  legal.map(strand => plain_gain(game, strand, depth)).max() else 0
+}
+
+type SmallSheet = Int where 3 <= it <= 7
+type Depth = Int where 1 <= it <= 3
+
+test "the search finds as good a move as trying everything does" (
+  dot_count: SmallSheet,
+  depth: Depth,
+  seed: Int,
+) {
+  var game = Game(dot_count), rng = random.new(seed)
+  for strand in shuffled_strands(dot_count, seed) {
+    if game.is_over() { break }
+    expect plain_gain(game, choose(game, depth, edit rng), depth) == plain_best(game, depth)
+    _ = game.play(strand)
+  }
+}
+
+test "it plays an ending perfectly" {
+  seed = each(0..10)
+  var game = Game(6), rng = random.new(seed)
+  for strand in shuffled_strands(6, seed)[..6] { _ = game.play(strand) }
+  expect plain_gain(game, choose(game, 99, edit rng), 99) == plain_best(game, 99)
+}
+
+test "looking two turns ahead finds the only harmless move" (seed: Int) {
+  var rng = random.new(seed)
+  expect choose(game_after(6, "AB CD"), 2, edit rng) == named("EF")
+}
+
+test "a search that runs out of trials still plays legal moves to the end" {
+  var game = Game(each(3, 8, 26)), rng = random.new(1)
+  trials = each(0, 500)
+  while not game.is_over() {
+    strand = choose(game, 99, edit rng, trials)
+    expect game.refusal(strand) is none
+    _ = game.play(strand)
+  }
+}
