@@ -16,7 +16,7 @@ const whole_game = Int.max_value()
 
 // The Caramel Cage: join dots with strands, and claim each group that you stop from flexing.
 data Options {
-  dots: DotCount = 8,      // how many dots are on the sheet
+  dots: DotCount = 7,      // how many dots are on the sheet
   amber: Player = :human,  // who moves first
   cocoa: Player = :chef,   // who moves second
   seed: u64?,              // makes the computer's choices repeatable

@@ -22,23 +22,23 @@ test "two people play to the end, and see the hinges after each turn" with scena
 test "a line that draws nothing leaves the turn with the same cook" with scenarios {
   (line, answer) = each(
     ("b a", "AB has already been drawn."),
-    ("a z", "There's no dot Z among these 8."),
+    ("a z", "There's no dot Z among these 7."),
     ("c c", "A strand needs two different dots."),
     ("fudge", "Type two dots, such as A C, or type help."),
     ("help", "leave the game\n"),
-    ("board", "Bare dots   C D E F G H\n"),
+    ("board", "Bare dots   C D E F G\n"),
   )
 
   with_program(() => {
     expect transcript("--cocoa human", "ab\n{line}\ncd\n")
-      .contains("{answer}\nCocoa, join two dots from A to H:\nCocoa draws CD.")
+      .contains("{answer}\nCocoa, join two dots from A to G:\nCocoa draws CD.")
   })
 }
 
 test "the prompt comes before the wait, and quit ends the game" with scenarios {
   with_program(() => {
     process = start_command("")
-    expect becomes_true(1s, () => process.stdout().ends_with("from A to H:\n"))
+    expect becomes_true(1s, () => process.stdout().ends_with("from A to G:\n"))
     process.type_text("quit\n")
     expect process.wait_for_exit(1s) == 0
     expect process.stdout().ends_with("The cage is left unfinished: Amber 0, Cocoa 0.\n")

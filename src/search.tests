@@ -49,3 +49,13 @@ test "a search that runs out of trials still plays legal moves to the end" {
     _ = game.play(strand)
   }
 }
+
+// These margins were found by a separate exhaustive solver, which counted strands and had no
+// pebbles.
+test "best play on both sides gives Amber the known margin" {
+  set_time_limit(120s)
+  (dot_count, margin) = each((3, 3), (4, -1), (5, -3), (6, 2), (7, 4))
+  var game = Game(dot_count), rng = random.new(1)
+  while not game.is_over() { _ = game.play(choose(game, 99, edit rng)) }
+  expect game.score(:amber) - game.score(:cocoa) == margin
+}
