@@ -24,6 +24,13 @@ pub type Game {
   pub readonly lattice: Lattice = Lattice(),
   pub readonly to_move: Cook = :amber,
 }
+  // The cooks take turns, one strand each, and Amber begins.
+  claim (@to_move is :amber) == (@drawn.size % 2 == 0)
+  // Each strand is on the sheet, and is there once, so it can't count twice.
+  claim every each in @drawn { each.strand.high < @dot_count }
+  claim every later in 0..@drawn.size {
+    every earlier in 0..later { @drawn[earlier].strand != @drawn[later].strand }
+  }
 
 pub fn Game.new(dot_count: DotCount) -> Game { Game { dot_count } }
 
@@ -45,6 +52,29 @@ pub fn Game.refusal(self, strand: Strand) -> Refusal? {
 }
 
 pub fn Game.play(edit self, strand: Strand) -> Turn {
+  // Any new strand on the sheet is accepted until the game ends, and a refusal costs nothing.
+  claim succeeds
+    == (not (old self).is_over()
+      and strand.high < @dot_count
+      and every each in old @drawn { each.strand != strand })
+  claim if fails { identical(self, old self) }
+
+  // No strand is lost, and claims never change hands.
+  claim @drawn.size == old @drawn.size + Int(succeeds)
+  claim every at, before in old @drawn {
+    @drawn[at].strand == before.strand
+      and (before.owner is none or @drawn[at].owner == before.owner)
+  }
+
+  // The cook gets just those unclaimed strands, old or new, that lie in the piece they stiffened.
+  claim if succeeds {
+    result.cook == old @to_move
+      and @drawn.last() == Drawn { strand, owner: claimant(result, strand) }
+      and every at, before in old @drawn {
+        if before.owner is none { @drawn[at].owner == claimant(result, before.strand) }
+      }
+  }
+
   if @refusal(strand) is some(reason) { fail reason }
 
   cook = @to_move
@@ -57,6 +87,15 @@ pub fn Game.play(edit self, strand: Strand) -> Turn {
 
   @to_move = cook.rival()
   Turn { cook, strand, effect, claimed }
+}
+
+// Who should have a strand after the turn, if nobody had it before.
+spec fn claimant(turn: Turn, strand: Strand) -> Cook? {
+  if turn.effect is :stiffened(piece) and piece.has(strand.low) and piece.has(strand.high) {
+    turn.cook
+  } else {
+    none
+  }
 }
 
 // Gives the cook the piece's unclaimed strands, and returns them.
