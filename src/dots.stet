@@ -9,17 +9,33 @@ pub type DotCount = Int where 3 <= it <= max_dots
 
 pub fn letter(dot: Dot) -> Char { Char(u8(Int('A') + dot)) }
 
-pub type DotSet { bits: u32 }
+pub type DotSet { bits: u32 } where bits < 1 << max_dots
 
-pub fn DotSet.new() -> DotSet { DotSet { bits: 0 } }
+pub fn DotSet.new() -> DotSet {
+  claim every dot: Dot { not result.has(dot) }
+
+  DotSet { bits: 0 }
+}
 
 pub fn DotSet.has(self, dot: Dot) -> Bool { ((@bits >> dot) & 1) == 1 }
 
-pub fn DotSet.plus(self, dot: Dot) -> DotSet { DotSet { bits: @bits | (u32(1) << dot) } }
+pub fn DotSet.plus(self, dot: Dot) -> DotSet {
+  claim every other: Dot { result.has(other) == (@has(other) or other == dot) }
 
-pub fn DotSet.minus(self, dot: Dot) -> DotSet { DotSet { bits: @bits & ~(u32(1) << dot) } }
+  DotSet { bits: @bits | (u32(1) << dot) }
+}
 
-pub fn DotSet.has_all(self, other: DotSet) -> Bool { (other.bits & ~@bits) == 0 }
+pub fn DotSet.minus(self, dot: Dot) -> DotSet {
+  claim every other: Dot { result.has(other) == (@has(other) and other != dot) }
+
+  DotSet { bits: @bits & ~(u32(1) << dot) }
+}
+
+pub fn DotSet.has_all(self, other: DotSet) -> Bool {
+  claim result == every dot: Dot { @has(dot) or not other.has(dot) }
+
+  (other.bits & ~@bits) == 0
+}
 
 // Whether both ends of the strand are in the set.
 pub fn DotSet.spans(self, strand: Strand) -> Bool { @has(strand.low) and @has(strand.high) }
