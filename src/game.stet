@@ -75,6 +75,19 @@ pub fn Game.play(edit self, strand: Strand) -> Turn {
       }
   }
 
+  // A strand inside a rigid piece scores nothing.
+  claim if succeeds and (old @lattice).is_inside_piece(strand) {
+    @drawn == old @drawn + [Drawn { strand, owner: none }]
+  }
+
+  // Any other strand stiffens the piece that it ends up in, unless it's alone there.
+  claim if succeeds and not (old @lattice).is_inside_piece(strand) {
+    any piece in @lattice.pieces {
+      piece.spans(strand)
+        and result.effect == if piece == strand.ends() { :loose } else { :stiffened(piece) }
+    }
+  }
+
   if @refusal(strand) is some(reason) { fail reason }
 
   cook = @to_move

@@ -5,6 +5,18 @@ import ./pebbles { PebbleGame }
 // A piece is a rigid group that isn't part of a larger one. A loose strand is a piece of two dots,
 // and a dot with no strands is in no piece.
 pub type Lattice { pebbles: PebbleGame, pub readonly pieces: List<DotSet> }
+  // Each piece is rigid.
+  claim every piece in @pieces { @pebbles.freedom(piece) == 3 }
+  // No group has too many braces, and each rigid group is in a piece.
+  claim every group: DotSet, pair: Strand {
+    if group.spans(pair) and @pebbles.freedom(group) <= 3 {
+      @pebbles.freedom(group) == 3 and any piece in @pieces { piece.has_all(group) }
+    }
+  }
+  // No piece is part of another, or is listed twice.
+  claim every at, piece in @pieces {
+    every other_at, other in @pieces { at == other_at or not piece.has_all(other) }
+  }
 
 // What a new strand did.
 pub type Effect =
@@ -17,7 +29,18 @@ pub data Hinge { dot: Dot, pieces: List<DotSet> }
 
 pub fn Lattice.new() -> Lattice { Lattice { pebbles: PebbleGame(), pieces: [] } }
 
+pub spec fn Lattice.is_inside_piece(self, strand: Strand) -> Bool {
+  any piece in @pieces { piece.has(strand.low) and piece.has(strand.high) }
+}
+
 pub fn Lattice.add(edit self, strand: Strand) -> Effect {
+  claim (result is :redundant) == (old self).is_inside_piece(strand)
+  claim match result {
+    :redundant => @pieces == old @pieces
+    :loose => @pieces.has(strand.ends())
+    :stiffened(piece) => @pieces.has(piece) and piece.spans(strand) and piece != strand.ends()
+  }
+
   piece = @pebbles.brace(strand) else return :redundant
   @pieces.retain(other => not piece.has_all(other))
   @pieces.push(piece)
@@ -26,10 +49,28 @@ pub fn Lattice.add(edit self, strand: Strand) -> Effect {
 
 pub fn Lattice.pieces_at(self, dot: Dot) -> List<DotSet> { @pieces.filter(piece => piece.has(dot)) }
 
+pub spec fn Lattice.is_hinge(self, dot: Dot) -> Bool { @pieces.count(piece => piece.has(dot)) >= 2 }
+
 pub fn Lattice.hinges(self) -> List<Hinge> {
+  claim every dot: Dot {
+    @is_hinge(dot) == any hinge in result { hinge.dot == dot }
+  }
+
+  claim every hinge in result {
+    hinge.pieces == @pieces.filter(piece => piece.has(hinge.dot))
+  }
+
   var hinges = List<Hinge>()
   for dot in 0..max_dots {
+    invariant every hinge in hinges { @is_hinge(hinge.dot) }
+    invariant every done in 0..dot {
+      if @is_hinge(done) {
+        any hinge in hinges { hinge.dot == done }
+      }
+    }
+
     pieces = @pieces_at(dot)
+    prove @is_hinge(dot) == (pieces.size >= 2)
     if pieces.size >= 2 { hinges.push(Hinge { dot, pieces }) }
   }
 
