@@ -19,14 +19,10 @@ pub type PebbleGame { pebbles: [[Pebble; 2]; max_dots] }
 pub spec fn PebbleGame.freedom(self, group: DotSet) -> Int { @freedom_below(group, max_dots) }
 
 pub fn PebbleGame.new() -> PebbleGame {
-  claim every group: DotSet { result.freedom(group) == 2 * dots_below(group, max_dots) } by {
-    all_free(result, group, max_dots)
-  }
+  claim every group: DotSet { result.freedom(group) == 2 * dots_below(group, max_dots) }
 
   claim every group: DotSet, strand: Strand {
     if group.spans(strand) { result.freedom(group) >= 4 }
-  } by {
-    ends_count(result, group, strand, max_dots)
   }
 
   PebbleGame { pebbles: [[:free; 2]; max_dots] }
@@ -48,6 +44,7 @@ pub fn PebbleGame.brace(edit self, strand: Strand) -> DotSet? {
   claim if result is some(piece) { @is_largest_rigid(piece, strand) }
 
   while not (@are_both_free(strand.low) and @are_both_free(strand.high)) {
+    // Gathering pebbles changes which end covers a brace, but never the braces themselves.
     invariant every group: DotSet { @freedom(group) == (old self).freedom(group) }
 
     // The ends start as visited, so that neither takes a pebble from the other.
@@ -98,7 +95,6 @@ fn PebbleGame.release(edit self, dot: Dot, edit visited: DotSet) -> Bool {
     or (self == old self and @is_dead_end(old visited, visited) and @stays_in(dot, visited))
 
   for slot in 0..2 {
-    invariant self == old self and @is_dead_end(old visited, visited)
     invariant every tried in 0..slot { not leads_out(@pebbles[dot][tried], visited) }
 
     :covers(far) = @pebbles[dot][slot] else continue

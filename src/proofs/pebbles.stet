@@ -55,13 +55,6 @@ spec fn PebbleGame.is_dead_end(self, before: DotSet, after: DotSet) -> Bool {
   }
 }
 
-proof fn all_free(game: PebbleGame, group: DotSet, end: End) {
-  require every dot: Dot { game.free_count(dot) == 2 }
-  claim game.freedom_below(group, end) == 2 * dots_below(group, end)
-
-  if end > 0 { all_free(game, group, end - 1) }
-}
-
 proof fn two_dots_changed(
   before: PebbleGame,
   after: PebbleGame,
