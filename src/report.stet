@@ -1,8 +1,12 @@
 // The words that the referee says.
+import unicode/wrapping
 import ./command { Mistake }
 import ./dots { DotSet, Strand, letter }
 import ./game { Cook, Game, Refusal, Turn }
 import ./picture
+
+const label_width = 14
+const line_width = 80
 
 pub const help = """
   Take turns joining two dots with a strand. A four-sided frame wobbles, but a
@@ -44,8 +48,8 @@ pub fn position(game: Game, in_color: Bool) -> Text {
 // In color, these rows are also the key to the picture.
 fn holding(game: Game, owner: Cook?, in_color: Bool) -> Text {
   strands = game.drawn.filter(each => each.owner == owner).map(each => each.strand)
-  count = "{strands.size}".pad_start(2)
-  line = row(owner?.title else "Unclaimed", "{count}  {strand_names(strands)}")
+  listing = if strands.is_empty() { "0" } else { "{strands.size}: {strand_names(strands)}" }
+  line = row(owner?.title else "Unclaimed", listing)
   if in_color { picture.ink_of(owner).paint(line) } else { line }
 }
 
@@ -70,7 +74,10 @@ fn moving_parts(game: Game) -> List<Text> {
   lines
 }
 
-fn row(label: Str, contents: Str) -> Text { "  {label.pad_end(12)}{contents}".trim_end() }
+fn row(label: Str, contents: Str) -> Text {
+  lines = wrapping.at_spaces(contents, F64(line_width - label_width), word => F64(word.size))
+  "  {label}".pad_end(label_width) + lines.join("\n" + " ".repeat(label_width))
+}
 
 fn strand_names(strands: [Strand]) -> Text { strands.map(strand => "{strand}").sorted().join(" ") }
 

@@ -15,14 +15,21 @@ test "a turn says what the strand did" {
 
 test "a position lists the claims, the pieces and each hinge" {
   expect position(game_after(9, "CD AB BC AC DE FG"), in_color: false).lines() == [
-    "  Amber        0",
-    "  Cocoa        3  AB AC BC",
-    "  Unclaimed    3  CD DE FG",
+    "  Amber       0",
+    "  Cocoa       3: AB AC BC",
+    "  Unclaimed   3: CD DE FG",
     "  Pieces      ABC, CD, DE, FG",
     "  Hinge at C  ABC, CD",
     "  Hinge at D  CD, DE",
     "  Bare dots   H I",
   ]
+}
+
+test "a long list carries on under itself" {
+  fan = "BCDEFGHIJKLMNOPQRSTUVWXYZ".char_list().map(end => "A{end}").join(" ")
+  lines = position(game_after(26, fan), in_color: false).lines()
+  expect lines.all(line => line.size <= 80)
+  expect lines.last() == "              AR, AS, AT, AU, AV, AW, AX, AY, AZ"
 }
 
 test "only a finished game has a winner" {
