@@ -8,6 +8,11 @@ for dot in a b c d e f g h i j k l m n o p q r s t u v w x y z; do
   for other in $earlier; do echo "$other $dot"; done
   earlier="$earlier $dot"
 done > moves
-"$PROGRAM" --dots 26 < moves > out
+"$PROGRAM" --dots 26 --cocoa human < moves > out
 test "$(grep -c ' draws ' out)" = 302
 tail -n 1 out | grep -q '^The cage is rigid'
+
+# The computer finishes a game on the largest sheet, and every strand ends up with one cook.
+"$PROGRAM" --dots 26 --amber chef --cocoa apprentice --seed 1 < /dev/null > out
+scores=$(sed -n 's/^The cage is rigid: Amber \([0-9]*\), Cocoa \([0-9]*\)\..*/\1 + \2/p' out)
+test "$(($scores))" = "$(grep -c ' draws ' out)"
