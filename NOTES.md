@@ -12,3 +12,11 @@
 4. A strand that I've claimed is mine for good, and counts once.
 5. We take turns, one new strand each, and a mistyped or refused move costs me nothing.
 6. After each turn I'm shown every piece that still hinges, and where.
+
+## Other rules
+- Amber moves first. Nobody may pass or take back a move, and a claim earns no extra turn.
+- Each claimed strand is worth one point, including the one that did the stiffening. Equal scores are a tie.
+- A lone strand is listed as a piece, but it takes a group of three or more dots to make a claim.
+- Letters may be in either case and either order, with spaces, hyphens or commas between them. A blank line shows the sheet again, `?` is `help`, and `exit` is `quit`.
+- Quitting, or the end of the input, prints the score with no winner and exits with 0. A bad option exits with 2, and input that can't be read with 1.
+- On a color terminal, Amber's strands are yellow and Cocoa's magenta. There's no color in a pipe, or if NO_COLOR is set.
