@@ -19,4 +19,4 @@
 - A lone strand is listed as a piece, but it takes a group of three or more dots to make a claim.
 - Letters may be in either case and either order, with spaces, hyphens or commas between them. A blank line shows the sheet again, `?` is `help`, and `exit` is `quit`.
 - Quitting, or the end of the input, prints the score with no winner and exits with 0. A bad option exits with 2, and input that can't be read with 1.
-- On a color terminal, Amber's strands are yellow and Cocoa's magenta. There's no color in a pipe, or if NO_COLOR is set.
+- On a color terminal, Amber's strands are yellow and Cocoa's magenta. There's no color in a pipe, or if NO_COLOR is set. As is the custom, an empty NO_COLOR counts as unset.

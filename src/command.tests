@@ -12,5 +12,6 @@ test "anything else is a mistake" {
 }
 
 expect parse(" QUIT ") == :quit
+expect parse("Exit") == :quit
 expect parse("?") == :help
 expect parse("") == :board

@@ -26,7 +26,9 @@ test "a line that draws nothing leaves the turn with the same cook" with scenari
     ("c c", "A strand needs two different dots."),
     ("fudge", "Type two dots, such as A C, or type help."),
     ("help", "leave the game\n"),
+    ("?", "leave the game\n"),
     ("board", "Bare dots   C D E F G\n"),
+    ("", "Bare dots   C D E F G\n"),
   )
 
   with_program(() => {
@@ -35,11 +37,12 @@ test "a line that draws nothing leaves the turn with the same cook" with scenari
   })
 }
 
-test "the prompt comes before the wait, and quit ends the game" with scenarios {
+test "the prompt comes before the wait, and quit or exit ends the game" with scenarios {
+  word = each("quit", "exit")
   with_program(() => {
     process = start_command("")
     expect becomes_true(1s, () => process.stdout().ends_with("from A to G:\n"))
-    process.type_text("quit\n")
+    process.type_text("{word}\n")
     expect process.wait_for_exit(1s) == 0
     expect process.stdout().ends_with("The cage is left unfinished: Amber 0, Cocoa 0.\n")
   })
@@ -54,6 +57,58 @@ test "any input ends with the score" (input: List<u8>) with scenarios {
 test "a sheet has from 3 to 26 dots" with scenarios {
   arguments = each("--dots 2", "--dots 27", "--dots many")
   with_program(() => { expect run_command(arguments).exit_code == 2 })
+}
+
+test "any other bad option exits with 2, before the game starts" with scenarios {
+  arguments = each("--amber baker", "--cocoa", "--seed -1", "--fudge", "5")
+  with_program(() => {
+    ran = run_command(arguments)
+    expect ran.exit_code == 2 and ran.stdout == "" and ran.stderr.starts_with("caramel-cage: ")
+  })
+}
+
+// All that's shown of a short game, in which both cooks claim strands.
+fn short_game(variables: Str, has_terminal: Bool, has_piped_output: Bool = false) -> Text {
+  process = start_command(
+    "{variables} --dots 4 --cocoa human",
+    piped_input: "ab\ncd\nbc\nac\nad\n",
+    has_piped_output: has_piped_output,
+    has_terminal: has_terminal,
+  )
+
+  expect process.wait_for_exit(1s) == 0
+  process.stdout().replace("\r\n", "\n")
+}
+
+const color_terminals = ["TERM=xterm", "TERM=xterm-256color", "TERM=xterm COLORTERM=truecolor"]
+
+test "on each kind of color terminal, Amber is yellow and Cocoa magenta" with scenarios {
+  variables = each(color_terminals)
+  with_program(() => {
+    shown = short_game(variables, has_terminal: true)
+    expect shown.contains("\u{1b}[0;33m  Amber       2: AD CD\u{1b}[0m\n")
+    expect shown.contains("\u{1b}[0;35m  Cocoa       3: AB AC BC\u{1b}[0m\n")
+
+    // These are parts of CD and AB, which lie level in the picture.
+    expect shown.contains("\u{1b}[0;33m⠤") and shown.contains("\u{1b}[0;35m⠤")
+  })
+}
+
+test "there's no color in a pipe, on a dumb terminal, or with NO_COLOR" with scenarios {
+  variables = each(color_terminals)
+  with_program(() => {
+    plain = short_game(variables, has_terminal: false)
+    expect not plain.contains("\u{1b}")
+    expect short_game(variables, has_terminal: true, has_piped_output: true) == plain
+    expect short_game("TERM=dumb", has_terminal: true) == plain
+    expect short_game("{variables} NO_COLOR=1", has_terminal: true) == plain
+  })
+}
+
+test "an empty NO_COLOR counts as unset" with scenarios {
+  with_program(() => {
+    expect short_game("NO_COLOR=", has_terminal: true) == short_game("", has_terminal: true)
+  })
 }
 
 test "the computer plays Cocoa unless told otherwise" with scenarios {
