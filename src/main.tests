@@ -125,3 +125,18 @@ test "two computers finish a game, which its seed repeats" with scenarios {
     expect output != transcript("--amber apprentice --seed 2", "")
   })
 }
+
+// The search's own tests say how well it plays at each depth. No game on six dots lasts 15 turns.
+test "an apprentice looks one turn ahead, a chef two, and a master to the end" with scenarios {
+  (player, turns) = each(("apprentice", 1), ("chef", 2), ("master", 15))
+  seed = each(1..=3)
+  var game = Game(6), rng = random.new(seed), expected = List<Text>()
+  while not game.is_over() {
+    expected.push(report.turn(game.play(search.choose(game, turns, edit rng))))
+  }
+
+  with_program(() => {
+    output = transcript("--dots 6 --amber {player} --cocoa {player} --seed {seed}", "")
+    expect output.lines().filter(line => line.contains(" draws ")).join("\n") == expected.join("\n")
+  })
+}
