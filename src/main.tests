@@ -1,5 +1,6 @@
 // These tests run the real main on a simulated machine.
 import server/scenarios { becomes_true, run_command, start_command }
+import ./referee { Referee, name_of }
 
 fn with_program(scene: fn()) { scenarios.run(main, autostart: false, scene) }
 
@@ -16,6 +17,30 @@ test "two people play to the end, and see the hinges after each turn" with scena
     expect output.contains("Cocoa draws BC. Nothing stiffens.\n")
     expect output.contains("  Hinge at B  AB, BC\n\nAmber, join two dots from A to C:\n")
     expect output.ends_with("The cage is rigid: Amber 3, Cocoa 0. Amber wins!\n")
+  })
+}
+
+// The lines that follow the rules, with long lists unwrapped. This leaves out the pictures, which
+// have no lower-case letters.
+fn spoken_lines(output: Str) -> List<Text> {
+  (_, some(play)) = output.cut_text(report.help) else panic("a game opens with its rules")
+  unwrapped = play.replace("\n" + " ".repeat(14), " ")
+  unwrapped.lines().filter(line => line != line.upper_ascii()).map(line => "{line}")
+}
+
+test "every word of a whole game is what a plain referee would say" (dot_count: DotCount, seed: Int)
+    with scenarios {
+  var referee = Referee(dot_count), rng = random.new(seed), input = ""
+  while not referee.is_done() {
+    // Some of these are off the sheet, are already drawn, or name one dot twice.
+    letters = min(dot_count + 1, 26)
+    (one, other) = (rng.below(letters), rng.below(letters))
+    input.add("{name_of([one, other])}\n")
+    referee.hear(one, other)
+  }
+
+  with_program(() => {
+    expect spoken_lines(transcript("--dots {dot_count} --cocoa human", input)) == referee.said
   })
 }
 

@@ -9,6 +9,8 @@ test "a turn says what the strand did" {
   expect turn_after("", "AB") == "Amber draws AB. Nothing stiffens."
   expect turn_after("BC AB", "AC")
     == "Amber draws AC, and ABC sets hard! That claims 3 strands: AB AC BC."
+  expect turn_after("AC AE CE BD BE DE", "AD")
+    == "Amber draws AD, and ABCDE sets hard! That claims 1 strand: AD."
   expect turn_after("AB BC CD AD AC", "BD")
     == "Cocoa draws BD inside a piece that's already rigid, and scores nothing."
 }

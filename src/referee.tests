@@ -1,0 +1,120 @@
+// A plain referee for two people, for the tests to compare the program's words against. It judges
+// by linear algebra, and shares no code with the game or its report.
+import ./dots { Dot, DotCount, Strand }
+import ./model { Framework }
+
+const cooks = ["Amber", "Cocoa"]
+const nobody = "Unclaimed"
+
+data Held { strand: Strand, owner: Text }
+
+pub type Referee {
+  dot_count: DotCount,
+  framework: Framework,
+  drawn: List<Held> = [],
+  pub readonly said: List<Text> = [],  // These lines are never wrapped.
+}
+
+pub fn Referee.new(dot_count: DotCount) -> Referee {
+  var referee = Referee { dot_count, framework: Framework(dot_count) }
+  referee.show_position()
+  referee
+}
+
+pub fn Referee.is_done(self) -> Bool { @framework.is_rigid() }
+
+pub fn name_of(dots: [Int]) -> Text {
+  dots.map(dot => "ABCDEFGHIJKLMNOPQRSTUVWXYZ"[dot..dot + 1]).join("")
+}
+
+// Answers a cook who names these two dots.
+pub fn Referee.hear(edit self, one: Dot, other: Dot) {
+  if one == other { return @refuse("A strand needs two different dots.") }
+
+  strand = Strand { low: min(one, other), high: max(one, other) }
+  if strand.high >= @dot_count {
+    @refuse("There's no dot {name_of([strand.high])} among these {@dot_count}.")
+  } else if @drawn.any(held => held.strand == strand) {
+    @refuse("{names_of([strand])} has already been drawn.")
+  } else {
+    @draw(strand)
+    @show_position()
+  }
+}
+
+fn Referee.refuse(edit self, why: Str) {
+  @said.push(why)
+  @prompt()
+}
+
+fn Referee.draw(edit self, strand: Strand) {
+  cook = cooks[@drawn.size % 2]
+  opening = "{cook} draws {names_of([strand])}"
+  was_held = @framework.holds(strand.low, strand.high)
+  @framework.add(strand)
+  @drawn.push(Held { strand, owner: nobody })
+  group = @framework.piece_of(strand)
+  if was_held {
+    @said.push("{opening} inside a piece that's already rigid, and scores nothing.")
+  } else if group.size == 2 {
+    @said.push("{opening}. Nothing stiffens.")
+  } else {
+    var won = List<Strand>()
+    for edit held in @drawn {
+      if held.owner == nobody and group.has(held.strand.low) and group.has(held.strand.high) {
+        held.owner = cook
+        won.push(held.strand)
+      }
+    }
+
+    count = if won.size == 1 { "1 strand" } else { "{won.size} strands" }
+    @said.push("{opening}, and {name_of(group)} sets hard! That claims {count}: {names_of(won)}.")
+  }
+}
+
+fn Referee.show_position(edit self) {
+  for cook in cooks { @show_strands(cook) }
+  if @is_done() { return @show_ending() }
+
+  @show_strands(nobody)
+  pieces = @framework.piece_names().sorted_by(name => -name.size)
+  if not pieces.is_empty() { @show_row("Pieces", pieces.join(", ")) }
+
+  letters = List.filled_by(@dot_count, dot => name_of([dot]))
+  hinges = letters.filter(letter => pieces.count(piece => piece.contains(letter)) > 1)
+  if hinges.is_empty() { @show_row("Hinges", "none") }
+  for letter in hinges {
+    @show_row("Hinge at {letter}", pieces.filter(piece => piece.contains(letter)).join(", "))
+  }
+
+  bare = letters.filter(letter => not pieces.any(piece => piece.contains(letter)))
+  if not bare.is_empty() { @show_row("Bare dots", bare.join(" ")) }
+  @prompt()
+}
+
+fn Referee.show_ending(edit self) {
+  (amber, cocoa) = (@strands_of("Amber").size, @strands_of("Cocoa").size)
+  verdict = if amber == cocoa { "It's a tie." } else { "{cooks[Int(cocoa > amber)]} wins!" }
+  @said.push("The cage is rigid: Amber {amber}, Cocoa {cocoa}. {verdict}")
+}
+
+fn Referee.show_strands(edit self, owner: Str) {
+  strands = @strands_of(owner)
+  @show_row(owner, if strands.is_empty() { "0" } else { "{strands.size}: {names_of(strands)}" })
+}
+
+fn Referee.show_row(edit self, label: Str, contents: Str) {
+  @said.push("  {label.pad_end(12)}{contents}")
+}
+
+fn Referee.prompt(edit self) {
+  @said.push("{cooks[@drawn.size % 2]}, join two dots from A to {name_of([@dot_count - 1])}:")
+}
+
+fn Referee.strands_of(self, owner: Str) -> List<Strand> {
+  @drawn.filter(held => held.owner == owner).map(held => held.strand)
+}
+
+fn names_of(strands: [Strand]) -> Text {
+  strands.map(strand => name_of([strand.low, strand.high])).sorted().join(" ")
+}
