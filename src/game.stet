@@ -32,19 +32,38 @@ pub type Game {
     every earlier in 0..later { @drawn[earlier].strand != @drawn[later].strand }
   }
 
-pub fn Game.new(dot_count: DotCount) -> Game { Game { dot_count } }
+pub fn Game.new(dot_count: DotCount) -> Game {
+  claim result.dot_count == dot_count and result.drawn.is_empty()
+
+  Game { dot_count }
+}
 
 pub fn Game.is_over(self) -> Bool { @lattice.pieces.any(piece => piece.count() == @dot_count) }
 
-pub fn Game.score(self, cook: Cook) -> Int { @drawn.count(each => each.owner == cook) }
+pub fn Game.score(self, cook: Cook) -> Int {
+  // Each claimed strand is worth one point.
+  claim result == @drawn.sum(each => Int(each.owner == cook))
+
+  @drawn.count(each => each.owner == cook)
+}
 
 // The cook with more strands, or none if they're level.
 pub fn Game.leader(self) -> Cook? {
+  claim (result == :amber) == (@score(:amber) > @score(:cocoa))
+  claim (result == :cocoa) == (@score(:cocoa) > @score(:amber))
+
   lead = @score(:amber) - @score(:cocoa)
   if lead > 0 { :amber } else if lead < 0 { :cocoa } else { none }
 }
 
 pub fn Game.refusal(self, strand: Strand) -> Refusal? {
+  // The reason that's given is true.
+  claim if result is :game_over { @is_over() }
+  claim if result is :off_sheet { strand.high >= @dot_count }
+  claim if result is :already_drawn {
+    any each in @drawn { each.strand == strand }
+  }
+
   if @is_over() { return :game_over }
   if strand.high >= @dot_count { return :off_sheet }
   if @drawn.any(each => each.strand == strand) { return :already_drawn }
@@ -59,7 +78,8 @@ pub fn Game.play(edit self, strand: Strand) -> Turn {
       and every each in old @drawn { each.strand != strand })
   claim if fails { identical(self, old self) }
 
-  // No strand is lost, and claims never change hands.
+  // No dot or strand is lost, and claims never change hands.
+  claim @dot_count == old @dot_count
   claim @drawn.size == old @drawn.size + Int(succeeds)
   claim every at, before in old @drawn {
     @drawn[at].strand == before.strand
@@ -73,6 +93,22 @@ pub fn Game.play(edit self, strand: Strand) -> Turn {
       and every at, before in old @drawn {
         if before.owner is none { @drawn[at].owner == claimant(result, before.strand) }
       }
+  }
+
+  // The turn names the strand that was drawn, and just those that got their owner in it.
+  claim if succeeds { result.strand == strand }
+  claim if succeeds {
+    every named: Strand {
+      result.claimed.has(named) == (@is_claimed(named) and not (old self).is_claimed(named))
+    }
+  }
+
+  // The cook gains a point for each strand in that list, and their rival's score stays as it was.
+  claim if succeeds {
+    every cook: Cook {
+      @score(cook) - (old self).score(cook)
+        == if cook == result.cook { result.claimed.size } else { 0 }
+    }
   }
 
   // A strand inside a rigid piece scores nothing.
@@ -102,6 +138,10 @@ pub fn Game.play(edit self, strand: Strand) -> Turn {
   Turn { cook, strand, effect, claimed }
 }
 
+spec fn Game.is_claimed(self, strand: Strand) -> Bool {
+  any each in @drawn { each.strand == strand and each.owner is not none }
+}
+
 // Who should have a strand after the turn, if nobody had it before.
 spec fn claimant(turn: Turn, strand: Strand) -> Cook? {
   if turn.effect is :stiffened(piece) and piece.has(strand.low) and piece.has(strand.high) {
@@ -111,8 +151,28 @@ spec fn claimant(turn: Turn, strand: Strand) -> Cook? {
   }
 }
 
+spec fn is_at_stake(drawn: Drawn, piece: DotSet) -> Bool {
+  drawn.owner is none and piece.spans(drawn.strand)
+}
+
 // Gives the cook the piece's unclaimed strands, and returns them.
 fn claim_piece(edit drawn: [Drawn], piece: DotSet, cook: Cook) -> List<Strand> {
+  claim every at, before in old drawn {
+    drawn[at].strand == before.strand
+      and drawn[at].owner == if is_at_stake(before, piece) { cook } else { before.owner }
+  }
+
+  claim every strand: Strand {
+    result.has(strand)
+      == any before in old drawn { before.strand == strand and is_at_stake(before, piece) }
+  }
+
+  claim every owner: Cook {
+    drawn.count(each => each.owner == owner)
+      == (old drawn).count(each => each.owner == owner)
+        + if owner == cook { result.size } else { 0 }
+  }
+
   var claimed = List<Strand>()
   for edit each in drawn {
     if each.owner is none and piece.spans(each.strand) {
