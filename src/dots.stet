@@ -42,6 +42,13 @@ pub fn DotSet.spans(self, strand: Strand) -> Bool { @has(strand.low) and @has(st
 
 pub fn DotSet.count(self) -> Int { @bits.count_ones() }
 
+// Proofs count the dots below an end, so that they can go by induction.
+pub type End = Int where 0 <= it <= max_dots
+
+pub spec fn DotSet.dots_below(self, end: End) -> Int {
+  if end == 0 { 0 } else { @dots_below(end - 1) + Int(@has(end - 1)) }
+}
+
 pub DotSet is Shown {
   fn text(self) -> Text {
     var letters = ""
@@ -60,7 +67,11 @@ pub fn Strand.between(one: Dot, other: Dot) -> Strand? {
   if one == other { none } else { Strand { low: min(one, other), high: max(one, other) } }
 }
 
-pub fn Strand.ends(self) -> DotSet { DotSet().plus(@low).plus(@high) }
+pub fn Strand.ends(self) -> DotSet {
+  claim every dot: Dot { result.has(dot) == (dot == @low or dot == @high) }
+
+  DotSet().plus(@low).plus(@high)
+}
 
 pub Strand is Shown {
   fn text(self) -> Text { "{letter(@low)}{letter(@high)}" }

@@ -26,6 +26,8 @@ pub type Game {
 }
   // The cooks take turns, one strand each, and Amber begins.
   claim (@to_move is :amber) == (@drawn.size % 2 == 0)
+  // The pieces are those of just the strands that were drawn.
+  claim @lattice.strands == @drawn.map(each => each.strand)
   // Each strand is on the sheet, and is there once, so it can't count twice.
   claim every each in @drawn { each.strand.high < @dot_count }
   claim every later in 0..@drawn.size {

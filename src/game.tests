@@ -28,10 +28,12 @@ test "a second strand inside a rigid piece doesn't claim the first" {
 }
 
 test "a refused move changes nothing" {
-  var game = game_after(4, "AB")
+  before = game_after(4, "AB")
+  var game = copy before
   expect game.play(named("BA")) fails :already_drawn
   expect game.play(named("AE")) fails :off_sheet
-  expect game == game_after(4, "AB")
+  expect game.drawn == before.drawn and game.lattice.pieces == before.lattice.pieces
+  expect game.to_move == before.to_move and game.dot_count == before.dot_count
 }
 
 test "the game ends when all the dots are one piece" {

@@ -1,10 +1,23 @@
 // The rigid pieces that the strands form, and the dots at which those pieces hinge.
 import ./dots { Dot, DotSet, Strand, max_dots }
+import ./laman { freedom }
 import ./pebbles { PebbleGame }
 
 // A piece is a rigid group that isn't part of a larger one. A loose strand is a piece of two dots,
 // and a dot with no strands is in no piece.
-pub type Lattice { pebbles: PebbleGame, pub readonly pieces: List<DotSet> }
+pub type Lattice {
+  pebbles: PebbleGame,
+  pub readonly pieces: List<DotSet>,
+  pub readonly strands: ProofOnly<List<Strand>> = proof_only([]),  // These are all that were added.
+  braces: ProofOnly<List<Strand>> = proof_only([]),  // These are the ones that weren't redundant.
+}
+  // The pebbles count just the braces, and each of those is a strand that was added.
+  claim every group: DotSet { @pebbles.freedom(group) == freedom(@braces, group) }
+  claim every brace in @braces { @strands.has(brace) }
+  // Every strand is in a piece.
+  claim every strand in @strands {
+    any piece in @pieces { piece.spans(strand) }
+  }
   // Each piece is rigid.
   claim every piece in @pieces { @pebbles.freedom(piece) == 3 }
   // No group has too many braces, and each rigid group is in a piece.
@@ -27,13 +40,18 @@ pub type Effect =
 // A dot that two or more pieces share.
 pub data Hinge { dot: Dot, pieces: List<DotSet> }
 
-pub fn Lattice.new() -> Lattice { Lattice { pebbles: PebbleGame(), pieces: [] } }
+pub fn Lattice.new() -> Lattice {
+  claim result.strands.is_empty()
+
+  Lattice { pebbles: PebbleGame(), pieces: [] }
+}
 
 pub spec fn Lattice.is_inside_piece(self, strand: Strand) -> Bool {
   any piece in @pieces { piece.has(strand.low) and piece.has(strand.high) }
 }
 
 pub fn Lattice.add(edit self, strand: Strand) -> Effect {
+  claim @strands == old @strands + [strand]
   claim (result is :redundant) == (old self).is_inside_piece(strand)
   claim match result {
     :redundant => @pieces == old @pieces
@@ -41,7 +59,9 @@ pub fn Lattice.add(edit self, strand: Strand) -> Effect {
     :stiffened(piece) => @pieces.has(piece) and piece.spans(strand) and piece != strand.ends()
   }
 
+  @strands = proof_only(@strands + [strand])
   piece = @pebbles.brace(strand) else return :redundant
+  @braces = proof_only(@braces + [strand])
   @pieces.retain(other => not piece.has_all(other))
   @pieces.push(piece)
   if piece == strand.ends() { :loose } else { :stiffened(piece) }

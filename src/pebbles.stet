@@ -3,7 +3,7 @@
 // A dot can move in two ways, so it has two pebbles. A strand that takes away a way to move is a
 // brace, and is covered by a pebble from one of its ends. A rigid group can still slide two ways
 // and turn, so three free pebbles can always be gathered on any two of its dots, but never four.
-import ./dots { Dot, DotSet, Strand, max_dots }
+import ./dots { Dot, DotSet, End, Strand, max_dots }
 
 part proofs/pebbles
 
@@ -19,7 +19,7 @@ pub type PebbleGame { pebbles: [[Pebble; 2]; max_dots] }
 pub spec fn PebbleGame.freedom(self, group: DotSet) -> Int { @freedom_below(group, max_dots) }
 
 pub fn PebbleGame.new() -> PebbleGame {
-  claim every group: DotSet { result.freedom(group) == 2 * dots_below(group, max_dots) }
+  claim every group: DotSet { result.freedom(group) == 2 * group.dots_below(max_dots) }
 
   claim every group: DotSet, strand: Strand {
     if group.spans(strand) { result.freedom(group) >= 4 }

@@ -2,12 +2,6 @@
 // `end`, so that its lemmas can go by induction.
 part of pebbles
 
-type End = Int where 0 <= it <= max_dots
-
-spec fn dots_below(group: DotSet, end: End) -> Int {
-  if end == 0 { 0 } else { dots_below(group, end - 1) + Int(group.has(end - 1)) }
-}
-
 spec fn PebbleGame.freedom_below(self, group: DotSet, end: End) -> Int {
   if end == 0 { 0 } else { @freedom_below(group, end - 1) + @freedom_at(group, end - 1) }
 }
