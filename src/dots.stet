@@ -37,6 +37,18 @@ pub fn DotSet.has_all(self, other: DotSet) -> Bool {
   (other.bits & ~@bits) == 0
 }
 
+pub spec fn DotSet.union(self, other: DotSet) -> DotSet {
+  claim every dot: Dot { result.has(dot) == (@has(dot) or other.has(dot)) }
+
+  DotSet { bits: @bits | other.bits }
+}
+
+pub spec fn DotSet.common(self, other: DotSet) -> DotSet {
+  claim every dot: Dot { result.has(dot) == (@has(dot) and other.has(dot)) }
+
+  DotSet { bits: @bits & other.bits }
+}
+
 // Whether both ends of the strand are in the set.
 pub fn DotSet.spans(self, strand: Strand) -> Bool { @has(strand.low) and @has(strand.high) }
 

@@ -1,6 +1,6 @@
 // The rigid pieces that the strands form, and the dots at which those pieces hinge.
 import ./dots { Dot, DotSet, Strand, max_dots }
-import ./laman { freedom }
+import ./laman { Bracing, are_independent, are_pieces, freedom, is_rigid, rigid_is_in_piece }
 import ./pebbles { PebbleGame }
 
 // A piece is a rigid group that isn't part of a larger one. A loose strand is a piece of two dots,
@@ -30,6 +30,21 @@ pub type Lattice {
   claim every at, piece in @pieces {
     every other_at, other in @pieces { at == other_at or not piece.has_all(other) }
   }
+
+// The pieces are the largest groups that the strands hold rigid.
+pub proof fn pieces_follow_strands(lattice: Lattice) {
+  claim every piece in lattice.pieces { is_rigid(lattice.strands, piece) }
+  claim every group: DotSet {
+    if is_rigid(lattice.strands, group) {
+      any piece in lattice.pieces { piece.has_all(group) }
+    }
+  } by {
+    rigid_is_in_piece(lattice.strands, lattice.braces, lattice.pieces, group)
+  }
+
+  prove Bracing { braces: lattice.braces }.is_from(lattice.strands)
+  prove are_pieces(lattice.pieces, lattice.braces)
+}
 
 // What a new strand did.
 pub type Effect =
