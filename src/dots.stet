@@ -52,13 +52,30 @@ pub spec fn DotSet.common(self, other: DotSet) -> DotSet {
 // Whether both ends of the strand are in the set.
 pub fn DotSet.spans(self, strand: Strand) -> Bool { @has(strand.low) and @has(strand.high) }
 
-pub fn DotSet.count(self) -> Int { @bits.count_ones() }
+pub fn DotSet.count(self) -> Int {
+  claim result == @dots_below(max_dots)
+
+  @bits.count_ones()
+}
 
 // Proofs count the dots below an end, so that they can go by induction.
 pub type End = Int where 0 <= it <= max_dots
 
 pub spec fn DotSet.dots_below(self, end: End) -> Int {
   if end == 0 { 0 } else { @dots_below(end - 1) + Int(@has(end - 1)) }
+}
+
+// All the dots on a sheet of this many.
+pub spec fn sheet(dot_count: DotCount) -> DotSet {
+  claim every dot: Dot { result.has(dot) == (dot < dot_count) }
+
+  DotSet { bits: (u32(1) << dot_count) - 1 }
+}
+
+pub proof fn fills_sheet(group: DotSet, dot_count: DotCount) {
+  require sheet(dot_count).has_all(group)
+  claim (group.count() == dot_count) == group.has_all(sheet(dot_count))
+  claim if group.count() == dot_count { group == sheet(dot_count) }
 }
 
 pub DotSet is Shown {

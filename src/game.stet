@@ -1,5 +1,6 @@
 // The rules of the duel: whose turn it is, which strands may be drawn, and who claims them.
-import ./dots { DotCount, DotSet, Strand }
+import ./dots { DotCount, DotSet, Strand, sheet }
+import ./laman { is_rigid }
 import ./lattice { Effect, Lattice }
 
 pub table Cook | title: Str {
@@ -40,7 +41,23 @@ pub fn Game.new(dot_count: DotCount) -> Game {
   Game { dot_count }
 }
 
-pub fn Game.is_over(self) -> Bool { @lattice.pieces.any(piece => piece.count() == @dot_count) }
+pub fn Game.is_over(self) -> Bool {
+  // The game ends just when the strands that were drawn hold the whole sheet rigid.
+  claim result == is_rigid(@drawn.map(each => each.strand), sheet(@dot_count))
+
+  proof lattice.pieces_follow_strands(@lattice)
+  proof lattice.pieces_have_no_bare_dot(@lattice)
+  prove every strand in @lattice.strands { strand.high < @dot_count }
+  prove every piece in @lattice.pieces { sheet(@dot_count).has_all(piece) }
+  prove every piece in @lattice.pieces {
+    (piece.count() == @dot_count) == piece.has_all(sheet(@dot_count))
+      and if piece.count() == @dot_count { piece == sheet(@dot_count) }
+  } by {
+    dots.fills_sheet(piece, @dot_count)
+  }
+
+  @lattice.pieces.any(piece => piece.count() == @dot_count)
+}
 
 pub fn Game.score(self, cook: Cook) -> Int {
   // Each claimed strand is worth one point.

@@ -1,6 +1,8 @@
 // The rigid pieces that the strands form, and the dots at which those pieces hinge.
 import ./dots { Dot, DotSet, Strand, max_dots }
-import ./laman { Bracing, are_independent, are_pieces, freedom, is_rigid, rigid_is_in_piece }
+import ./laman {
+  Bracing, are_independent, are_pieces, dot_has_brace, freedom, is_rigid, rigid_is_in_piece,
+}
 import ./pebbles { PebbleGame }
 
 // A piece is a rigid group that isn't part of a larger one. A loose strand is a piece of two dots,
@@ -44,6 +46,18 @@ pub proof fn pieces_follow_strands(lattice: Lattice) {
 
   prove Bracing { braces: lattice.braces }.is_from(lattice.strands)
   prove are_pieces(lattice.pieces, lattice.braces)
+}
+
+pub proof fn pieces_have_no_bare_dot(lattice: Lattice) {
+  claim every piece in lattice.pieces {
+    every dot: Dot {
+      if piece.has(dot) {
+        any strand in lattice.strands { strand.low == dot or strand.high == dot }
+      }
+    }
+  } by {
+    dot_has_brace(lattice.braces, piece, dot)
+  }
 }
 
 // What a new strand did.

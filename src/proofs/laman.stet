@@ -181,3 +181,26 @@ proof fn braced_is_in_piece(ours: [Strand], theirs: [Strand], pieces: [DotSet], 
     prove any piece in pieces { piece.has_all(grown(group, theirs, pieces)) }
   }
 }
+
+proof fn minus_counts_dots(group: DotSet, dot: Dot, end: End) {
+  claim group.minus(dot).dots_below(end)
+    == group.dots_below(end) - Int(dot < end and group.has(dot))
+
+  if end > 0 { minus_counts_dots(group, dot, end - 1) }
+}
+
+// If a dot had no brace, the rest of its piece would have too many.
+pub proof fn dot_has_brace(braces: [Strand], piece: DotSet, dot: Dot) {
+  require are_independent(braces), freedom(braces, piece) == 3, piece.has(dot)
+  claim any brace in braces { brace.low == dot or brace.high == dot }
+
+  if every brace in braces { brace.low != dot and brace.high != dot } {
+    minus_counts_dots(piece, dot, max_dots)
+    count_same(braces, brace => piece.spans(brace), brace => piece.minus(dot).spans(brace))
+    prove freedom(braces, piece.minus(dot)) == 1
+    prove braces_in(braces, piece) > 0
+    if braces.first_where(brace => piece.spans(brace)) is some(brace) {
+      prove piece.minus(dot).spans(brace)
+    }
+  }
+}
