@@ -34,6 +34,10 @@ pub type Game {
   claim every later in 0..@drawn.size {
     every earlier in 0..later { @drawn[earlier].strand != @drawn[later].strand }
   }
+  // Once the sheet is one piece, every strand has been claimed.
+  claim if @lattice.pieces.has(sheet(@dot_count)) {
+    every each in @drawn { each.owner is not none }
+  }
 
 pub fn Game.new(dot_count: DotCount) -> Game {
   claim result.dot_count == dot_count and result.drawn.is_empty()
@@ -44,6 +48,7 @@ pub fn Game.new(dot_count: DotCount) -> Game {
 pub fn Game.is_over(self) -> Bool {
   // The game ends just when the strands that were drawn hold the whole sheet rigid.
   claim result == is_rigid(@drawn.map(each => each.strand), sheet(@dot_count))
+  claim result == @lattice.pieces.has(sheet(@dot_count))
 
   proof lattice.pieces_follow_strands(@lattice)
   proof lattice.pieces_have_no_bare_dot(@lattice)
@@ -145,6 +150,7 @@ pub fn Game.play(edit self, strand: Strand) -> Turn {
 
   if @refusal(strand) is some(reason) { fail reason }
 
+  prove strand.ends() != sheet(@dot_count)
   cook = @to_move
   @drawn.push(Drawn { strand, owner: none })
   effect = @lattice.add(strand)
@@ -201,4 +207,23 @@ fn claim_piece(edit drawn: [Drawn], piece: DotSet, cook: Cook) -> List<Strand> {
   }
 
   claimed
+}
+
+// Nobody may pass, so a cook must never be left without a move.
+pub proof fn a_strand_is_always_left(game: Game) {
+  require not game.is_over()
+  claim any strand: Strand { game.refusal(strand) is none }
+
+  if every strand: Strand { game.refusal(strand) is not none } {
+    laman.full_sheet_is_rigid(game.lattice.strands, game.dot_count)
+  }
+}
+
+// At the end, each strand has been counted once: none is left out, and none is counted twice.
+pub proof fn final_scores_add_up(game: Game) {
+  require game.is_over()
+  claim game.score(:amber) + game.score(:cocoa) == game.drawn.size
+
+  lattice.pieces_follow_strands(game.lattice)
+  prove every each in game.drawn { each.owner is not none }
 }

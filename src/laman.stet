@@ -1,6 +1,6 @@
 // What the claims mean by "rigid". It depends on the strands alone, and not on any pebbles or on
 // the order of play. Laman's theorem says that it's the same as being rigid in general position.
-import ./dots { Dot, DotSet, End, Strand, max_dots }
+import ./dots { Dot, DotCount, DotSet, End, Strand, max_dots, sheet }
 
 part proofs/laman
 

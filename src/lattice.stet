@@ -82,6 +82,12 @@ pub spec fn Lattice.is_inside_piece(self, strand: Strand) -> Bool {
 pub fn Lattice.add(edit self, strand: Strand) -> Effect {
   claim @strands == old @strands + [strand]
   claim (result is :redundant) == (old self).is_inside_piece(strand)
+  claim every piece in @pieces {
+    (old @pieces).has(piece)
+      or result == :stiffened(piece)
+      or (result is :loose and piece == strand.ends())
+  }
+
   claim match result {
     :redundant => @pieces == old @pieces
     :loose => @pieces.has(strand.ends())

@@ -204,3 +204,49 @@ pub proof fn dot_has_brace(braces: [Strand], piece: DotSet, dot: Dot) {
     }
   }
 }
+
+// AB, and each later dot below `end` joined to both A and B.
+spec fn fan(end: End) -> [Strand] {
+  claim result.size == max(2 * end - 3, 0)
+  claim every brace in result { brace.high < end }
+
+  if end < 2 { return [] }
+  if end == 2 { return [Strand { low: 0, high: 1 }] }
+  fan(end - 1) + [Strand { low: 0, high: end - 1 }, Strand { low: 1, high: end - 1 }]
+}
+
+proof fn fan_wastes_nothing(group: DotSet, end: End) {
+  claim braces_in(fan(end), group) <= max(2 * group.dots_below(end) - 3, 0)
+
+  if end > 0 {
+    fan_wastes_nothing(group, end - 1)
+    pair_counts_dots(group, Strand { low: 0, high: 1 }, end - 1)
+  }
+}
+
+proof fn pair_counts_dots(group: DotSet, pair: Strand, end: End) {
+  claim group.dots_below(end)
+    >= Int(pair.low < end and group.has(pair.low)) + Int(pair.high < end and group.has(pair.high))
+
+  if end > 0 { pair_counts_dots(group, pair, end - 1) }
+}
+
+pub proof fn full_sheet_is_rigid(strands: [Strand], dot_count: DotCount) {
+  require every strand: Strand {
+    if strand.high < dot_count { strands.has(strand) }
+  }
+
+  claim is_rigid(strands, sheet(dot_count))
+
+  prove every group: DotSet, pair: Strand {
+    if group.spans(pair) { freedom(fan(dot_count), group) >= 3 }
+  } by {
+    fan_wastes_nothing(group, dot_count)
+    pair_counts_dots(group, pair, max_dots)
+    prove group.dots_below(dot_count) <= group.dots_below(max_dots)
+  }
+
+  dots.fills_sheet(sheet(dot_count), dot_count)
+  prove Bracing { braces: fan(dot_count) }.is_from(strands)
+  prove freedom(fan(dot_count), sheet(dot_count)) == 3
+}
