@@ -93,6 +93,9 @@ pub DotSet is Shown {
 pub data Strand { low: Dot, high: Dot } where low < high
 
 pub fn Strand.between(one: Dot, other: Dot) -> Strand? {
+  claim (result is none) == (one == other)
+  claim if result is some(strand) { strand.ends().has(one) and strand.ends().has(other) }
+
   if one == other { none } else { Strand { low: min(one, other), high: max(one, other) } }
 }
 

@@ -28,6 +28,10 @@ type Session { game: Game, input: io.Reader, rng: Rng, in_color: Bool }
 
 // Returns none if a person quits, or the input ends.
 fn Session.next_strand(edit self, player: Player) -> Strand? {
+  // Nothing that's typed changes the game, until it's a strand that the referee will accept.
+  claim identical(@game, old @game)
+  claim if succeeds and result is some(strand) { @game.refusal(strand) is none }
+
   match player {
     :human => @ask()
     :apprentice => @think(turns: 1)

@@ -21,6 +21,7 @@ type OutOfTrials {}
 // Looks up to `turns` ahead, or as far as its trials last. Ties are broken at random.
 pub fn choose(game: Game, turns: Int, edit rng: Rng, trials: Int = trials_per_move) -> Strand {
   require not game.is_over()
+  claim game.refusal(result) is none
 
   var search = Search { strands: all_strands(game.dot_count), trials_left: trials }
   rng.shuffle(edit search.strands)
@@ -38,6 +39,8 @@ pub fn choose(game: Game, turns: Int, edit rng: Rng, trials: Int = trials_per_mo
 // The gain is exact if it's between `floor` and `ceiling`. Outside those, one cook or the other has
 // a better move earlier on, so a bound will do.
 fn Search.best(edit self, game: Game, depth: Int, floor: Int, ceiling: Int) -> Choice {
+  claim if succeeds { game.refusal(result.strand) is none }
+
   if @trials_left <= 0 { fail OutOfTrials {} }
 
   trials = @try_moves(game)
@@ -57,6 +60,13 @@ fn Search.best(edit self, game: Game, depth: Int, floor: Int, ceiling: Int) -> C
 
 // Plays one move of each kind. Those that claim the most come first, which prunes the most.
 fn Search.try_moves(edit self, game: Game) -> List<Trial> {
+  claim every trial in result { game.refusal(trial.strand) is none }
+
+  // What the search counts as a gain is what the cook would really score.
+  claim every trial in result {
+    trial.claims == trial.after.score(game.to_move) - game.score(game.to_move)
+  }
+
   var trials = List<Trial>()
   for strand in distinct_moves(game, @strands) {
     var after = copy game
@@ -75,6 +85,8 @@ type MoveKind = inside(DotSet) | between(Int, Int)
 
 // The first legal move of each kind.
 fn distinct_moves(game: Game, strands: [Strand]) -> List<Strand> {
+  claim every strand in result { game.refusal(strand) is none }
+
   pieces_by_dot = List.filled_by(game.dot_count, dot => game.lattice.pieces_at(dot))
   first_alike = pieces_by_dot.map(pieces => pieces_by_dot.find(pieces) else panic("it's listed"))
 
