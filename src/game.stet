@@ -53,7 +53,6 @@ pub fn Game.is_over(self) -> Bool {
   proof lattice.pieces_follow_strands(@lattice)
   proof lattice.pieces_have_no_bare_dot(@lattice)
   prove every strand in @lattice.strands { strand.high < @dot_count }
-  prove every piece in @lattice.pieces { sheet(@dot_count).has_all(piece) }
   prove every piece in @lattice.pieces {
     (piece.count() == @dot_count) == piece.has_all(sheet(@dot_count))
       and if piece.count() == @dot_count { piece == sheet(@dot_count) }
@@ -150,7 +149,9 @@ pub fn Game.play(edit self, strand: Strand) -> Turn {
 
   if @refusal(strand) is some(reason) { fail reason }
 
+  // A sheet has at least three dots, so a loose strand can't end the game.
   prove strand.ends() != sheet(@dot_count)
+
   cook = @to_move
   @drawn.push(Drawn { strand, owner: none })
   effect = @lattice.add(strand)
@@ -223,7 +224,4 @@ pub proof fn a_strand_is_always_left(game: Game) {
 pub proof fn final_scores_add_up(game: Game) {
   require game.is_over()
   claim game.score(:amber) + game.score(:cocoa) == game.drawn.size
-
-  lattice.pieces_follow_strands(game.lattice)
-  prove every each in game.drawn { each.owner is not none }
 }

@@ -44,8 +44,8 @@ pub proof fn pieces_follow_strands(lattice: Lattice) {
     rigid_is_in_piece(lattice.strands, lattice.braces, lattice.pieces, group)
   }
 
+  // The pebbles' own braces are a choice that holds each piece rigid.
   prove Bracing { braces: lattice.braces }.is_from(lattice.strands)
-  prove are_pieces(lattice.pieces, lattice.braces)
 }
 
 pub proof fn pieces_have_no_bare_dot(lattice: Lattice) {

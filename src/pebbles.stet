@@ -51,6 +51,8 @@ pub fn PebbleGame.brace(edit self, strand: Strand) -> DotSet? {
     var visited = strand.ends()
     if not (@release(strand.low, edit visited) or @release(strand.high, edit visited)) {
       proof ends_count(self, visited, strand, max_dots)
+
+      // The dots that the search reached are already rigid.
       prove visited.spans(strand) and @freedom(visited) <= 3
       return none
     }

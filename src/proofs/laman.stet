@@ -1,7 +1,8 @@
-// The lemmas which show that it doesn't matter which strands are chosen as braces.
+// Lemmas about Laman's count. The main one is `rigid_is_in_piece`, which shows that it doesn't
+// matter which strands are chosen as braces.
 part of laman
 
-// Each piece has as many braces as it can, and any other such group is in just one largest piece.
+// The pieces are the largest groups that these braces hold rigid.
 pub spec fn are_pieces(pieces: [DotSet], braces: [Strand]) -> Bool {
   (every piece in pieces { freedom(braces, piece) == 3 })
     and (every group: DotSet, pair: Strand {
@@ -63,7 +64,8 @@ proof fn shared_strand(pieces: [DotSet], braces: [Strand], one: Int, other: Int,
   if pieces[one].spans(strand) and pieces[other].spans(strand) {
     both = pieces[one].union(pieces[other])
     union_loses_freedom(braces, pieces[one], pieces[other])
-    prove pieces[one].common(pieces[other]).spans(strand)
+
+    // What they share has a freedom of at least three, which leaves no more than that for both.
     prove both.spans(strand) and freedom(braces, both) <= 3
     prove any piece in pieces { piece.has_all(both) }
     prove any piece in pieces { piece.has_all(pieces[one]) and piece.has_all(pieces[other]) }
@@ -106,12 +108,6 @@ proof fn trade_braces(ours: [Strand], theirs: [Strand], pieces: [DotSet], group:
     rest = grown(group, outside(theirs, piece), others)
     prove every part: DotSet {
       freedom(outside(theirs, piece), part) >= freedom(theirs, part)
-    } by {
-      split_at_piece(theirs, piece, part)
-    }
-
-    prove every other in others { freedom(outside(ours, piece), other) == 3 } by {
-      split_at_piece(ours, piece, other)
     }
 
     trade_braces(outside(ours, piece), outside(theirs, piece), others, group)
@@ -175,10 +171,8 @@ proof fn braced_is_in_piece(ours: [Strand], theirs: [Strand], pieces: [DotSet], 
   claim any piece in pieces { piece.has_all(group) }
 
   trade_braces(ours, theirs, pieces, group)
-  prove braces_in(theirs, group) > 0
   if theirs.first_where(brace => group.spans(brace)) is some(brace) {
     prove grown(group, theirs, pieces).spans(brace)
-    prove any piece in pieces { piece.has_all(grown(group, theirs, pieces)) }
   }
 }
 
@@ -248,5 +242,4 @@ pub proof fn full_sheet_is_rigid(strands: [Strand], dot_count: DotCount) {
 
   dots.fills_sheet(sheet(dot_count), dot_count)
   prove Bracing { braces: fan(dot_count) }.is_from(strands)
-  prove freedom(fan(dot_count), sheet(dot_count)) == 3
 }
