@@ -136,7 +136,7 @@ pub fn Game.play(edit self, strand: Strand) -> Turn {
 
   // A strand inside a rigid piece scores nothing.
   claim if succeeds and (old @lattice).is_inside_piece(strand) {
-    @drawn == old @drawn + [Drawn { strand, owner: none }]
+    result.effect is :redundant and @drawn == old @drawn + [Drawn { strand, owner: none }]
   }
 
   // Any other strand stiffens the piece that it ends up in, unless it's alone there.
