@@ -151,17 +151,19 @@ test "two computers finish a game, which its seed repeats" with scenarios {
   })
 }
 
-// The search's own tests say how well it plays at each depth. No game on six dots lasts 15 turns.
+// The search's own tests say how well it plays at each depth. No game on six dots lasts 15 turns,
+// but it takes a larger sheet to tell two turns from three.
 test "an apprentice looks one turn ahead, a chef two, and a master to the end" with scenarios {
-  (player, turns) = each(("apprentice", 1), ("chef", 2), ("master", 15))
+  (player, turns, dot_count) =
+    each(("apprentice", 1, 6), ("chef", 2, 6), ("chef", 2, 10), ("master", 15, 6))
   seed = each(1..=3)
-  var game = Game(6), rng = random.new(seed), expected = List<Text>()
+  var game = Game(dot_count), rng = random.new(seed), expected = List<Text>()
   while not game.is_over() {
     expected.push(report.turn(game.play(search.choose(game, turns, edit rng))))
   }
 
   with_program(() => {
-    output = transcript("--dots 6 --amber {player} --cocoa {player} --seed {seed}", "")
+    output = transcript("--dots {dot_count} --amber {player} --cocoa {player} --seed {seed}", "")
     expect output.lines().filter(line => line.contains(" draws ")).join("\n") == expected.join("\n")
   })
 }
