@@ -35,21 +35,33 @@ A sheet has 3 to 26 dots, though past a dozen the picture gets crowded and the l
 
 ## What's proved
 
-These hold for every call that returns.
+These hold for every call that returns. Here "rigid" means Laman's condition, which src/laman.stet states from the strands alone: a group of k dots is rigid if 2k - 3 of the strands inside it can be chosen so that no j dots, from two up, have more than 2j - 3 among them.
 
-- The cooks alternate. Until the game is over, any new strand on the sheet is accepted, and no other. A refused move changes nothing.
+- The pieces are exactly the largest groups that the drawn strands hold rigid, whatever the order of play. The hinges are exactly the dots that they share.
+- A game starts with no strands, and the cooks alternate, Amber first. Until it's over, any new strand on the sheet is accepted, and no other.
+- A refused move or a mistyped line leaves the game as it was, and the reason for a refusal is true.
 - No strand is lost or drawn twice, and a claim never changes hands.
-- A cook who stiffens a piece gets all its unclaimed strands, and no others.
+- A cook who stiffens a piece gets all its unclaimed strands, and no others. The turn's list of claims has just those strands, and its length is what the cook's score goes up by.
 - Drawing a strand inside a rigid piece scores nothing.
-- The pebble game follows Laman's count, by which k dots need 2k - 3 independent strands to be rigid. The pieces are exactly the largest groups that are rigid by that count, and the hinges are exactly the dots that they share.
+- The game is over exactly when the whole sheet is rigid. Until then, there's always a strand left to draw.
+- A score is one point for each claimed strand, and the final scores add up to the number of strands drawn. The higher one wins, and equal ones tie.
+- The computer only chooses legal moves, and what it counts for each move that it tries is what that move would score.
+
+The proofs stop at the game's state. They don't cover the text that's read or printed, or the loop in `main` that asks each player in turn.
 
 ## What's only tested
 
-- That this count matches real rigidity, which is Laman's theorem. The pieces are compared with linear algebra for all 32,768 webs on six dots, and for random ones on up to 26.
-- Whole games, against the same algebra: that the pieces follow the strands drawn, and that the game ends just when the sheet is rigid.
-- The computer's moves, against a search that skips nothing.
-- Reading commands, adding up the scores, all that's printed, and that nothing crashes or hangs.
+- That Laman's condition matches real rigidity, which is his theorem. The pieces are compared with linear algebra for all 32,768 webs on six dots, and for random ones on up to 26.
+- What's printed. In random two-person games on 3 to 26 dots, every announcement, list, refusal and verdict is compared with a plain referee that uses that algebra. The picture and the wrapping of long lists are tested on examples.
+- How well the computer plays: its search against one that skips nothing, how far ahead each strength looks, and that a master wins as Amber on 7 dots.
+- Reading commands and options, quitting, and the exit codes, including 1 for input that can't be read.
+- Color on 16-color, 256-color and true-color terminals, and none in a pipe, on a dumb terminal or with NO_COLOR.
+- That nothing crashes or hangs.
+
+## What's checked at run time
+
+The program stops with a panic, and doesn't play on, if the pebble game moves a pebble that isn't there, the computer is asked to move in a finished game, or an index or a sum is out of range. No input is known to cause that.
 
 ## The code
 
-In src/, `pebbles` judges rigidity, `lattice` keeps the pieces, `game` has the rules and `search` is the computer cook. `command` reads a line, `report`, `picture` and `canvas` make the output, and `main` runs the game. NOTES.md has the choices that the spec left open.
+In src/, `pebbles` judges rigidity, `lattice` keeps the pieces, `game` has the rules and `search` is the computer cook. `command` reads a line, `report`, `picture` and `canvas` make the output, and `main` runs the game. `laman` and proofs/ are only for the claims. NOTES.md has the choices that the spec left open.
