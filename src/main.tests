@@ -151,11 +151,11 @@ test "two computers finish a game, which its seed repeats" with scenarios {
   })
 }
 
-// The search's own tests say how well it plays at each depth. No game on six dots lasts 15 turns,
-// but it takes a larger sheet to tell two turns from three.
+// The search's own tests say how well it plays at each depth. No game on six dots lasts 15 turns.
+// Five dots are here because looking two and three turns ahead gave the same games on even sheets.
 test "an apprentice looks one turn ahead, a chef two, and a master to the end" with scenarios {
-  (player, turns, dot_count) =
-    each(("apprentice", 1, 6), ("chef", 2, 6), ("chef", 2, 10), ("master", 15, 6))
+  (player, turns) = each(("apprentice", 1), ("chef", 2), ("master", 15))
+  dot_count = each(5, 6)
   seed = each(1..=3)
   var game = Game(dot_count), rng = random.new(seed), expected = List<Text>()
   while not game.is_over() {
