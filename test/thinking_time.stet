@@ -1,0 +1,44 @@
+// The master stops after a count of trials, so it's only as quick as its slowest trials are. This
+// compares them with those of the opening move, in CPU time, so that it suits any machine.
+import random
+import unix
+import /src/dots { all_strands, max_dots }
+import /src/game { Game }
+import /src/search
+
+// Each trial copies the game, which makes the last ones about four times as slow as the first.
+const max_slowdown = 7.0
+
+fn nanoseconds_to_choose(game: Game) -> Int {
+  var rng = random.new(1)
+  start = unix.Process.read_clock(:thread)
+  _ = search.choose(game, Int.max_value(), edit rng, trials: 10_000)
+  unix.Process.read_clock(:thread) - start
+}
+
+// The best of a few tries leaves out the machine's other work.
+fn is_quick(game: Game) -> Bool {
+  var opening = Int.max_value(), later = Int.max_value()
+  for _ in 0..3 {
+    opening = min(opening, nanoseconds_to_choose(Game(game.dot_count)))
+    later = min(later, nanoseconds_to_choose(game))
+  }
+
+  slowdown = F64(later) / F64(opening)
+  Console.print("After {game.drawn.size} strands: {slowdown.to_fixed(1)} times the opening move")
+  slowdown <= max_slowdown
+}
+
+// The sheet with all the strands among its first few dots.
+fn crowded(full_dots: Int) -> Game {
+  var game = Game(max_dots)
+  for strand in all_strands(max_dots) {
+    if strand.high < full_dots { _ = game.play(strand) }
+  }
+
+  game
+}
+
+fn main() -> u8 {
+  if is_quick(crowded(24)) { 0 } else { 1 }
+}
