@@ -2,7 +2,7 @@
 // compares them with those of the opening move, in CPU time, so that it suits any machine.
 import random
 import unix
-import /src/dots { all_strands, max_dots }
+import /src/dots { DotCount, all_strands, max_dots }
 import /src/game { Game }
 import /src/search
 
@@ -25,7 +25,7 @@ fn is_quick(game: Game) -> Bool {
   }
 
   slowdown = F64(later) / F64(opening)
-  Console.print("After {game.drawn.size} strands: {slowdown.to_fixed(1)} times the opening move")
+  Console.print("{game.dot_count} dots, {game.drawn.size} strands: {slowdown.to_fixed(1)} times")
   slowdown <= max_slowdown
 }
 
@@ -39,6 +39,20 @@ fn crowded(full_dots: Int) -> Game {
   game
 }
 
+// Positions from all through a game between two chefs.
+fn stages(dot_count: DotCount, seed: Int) -> List<Game> {
+  var game = Game(dot_count), rng = random.new(seed), games = List<Game>()
+  while not game.is_over() {
+    if game.drawn.size % 20 == 0 { games.push(game) }
+    _ = game.play(search.choose(game, 2, edit rng))
+  }
+
+  games
+}
+
 fn main() -> u8 {
-  if is_quick(crowded(24)) { 0 } else { 1 }
+  var games = List<Game>()
+  for full_dots in 4..max_dots by 4 { games.push(crowded(full_dots)) }
+  for dot_count in [7, 12, 18, 26] { games.append(stages(dot_count, seed: 1)) }
+  if games.count(game => not is_quick(game)) == 0 { 0 } else { 1 }
 }
