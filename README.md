@@ -31,7 +31,7 @@ Cocoa draws AC, and ABCD sets hard! That claims 5 strands: AB AC AD BC CD.
   Hinge at D  ABCD, DE
 ```
 
-A sheet has 3 to 26 dots, though past a dozen the picture gets crowded and the lists are the better guide. Either cook can be a `human`, an `apprentice` who grabs the most strands, a `chef` who also weighs your reply, or a `master` who thinks for up to a second or two. On 7 dots, Amber can force a win.
+A sheet has 3 to 26 dots, though past a dozen the picture gets crowded and the lists are the better guide. Either cook can be a `human`, an `apprentice` who grabs the most strands, a `chef` who also weighs your reply, or a `master` who thinks for about a second, or up to three on the largest sheets. On 7 dots, Amber can force a win.
 
 ## What's proved
 

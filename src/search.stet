@@ -25,7 +25,10 @@ pub fn choose(game: Game, turns: Int, edit rng: Rng, trials: Int = trials_per_mo
 
   var search = Search { strands: all_strands(game.dot_count), trials_left: trials }
   rng.shuffle(edit search.strands)
-  turns_left = search.strands.size - game.drawn.size
+
+  // Otherwise each position would try the drawn strands again, in time that no trial counts.
+  search.strands.retain(strand => game.refusal(strand) is none)
+  turns_left = search.strands.size
 
   var chosen = search.try_moves(game)[0].strand
   for depth in 2..=min(turns, turns_left) {
