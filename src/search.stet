@@ -66,6 +66,7 @@ fn Search.try_moves(edit self, game: Game) -> List<Trial> {
   claim every trial in result { game.refusal(trial.strand) is none }
 
   // What the search counts as a gain is what the cook would really score.
+  claim every trial in result { identical(trial.after, played(game, trial.strand)) }
   claim every trial in result {
     trial.claims == trial.after.score(game.to_move) - game.score(game.to_move)
   }
@@ -80,6 +81,13 @@ fn Search.try_moves(edit self, game: Game) -> List<Trial> {
   @trials_left -= trials.size
   trials.sort_by_int(trial => -trial.claims)
   trials
+}
+
+// The game as the referee would leave it after this move.
+spec fn played(game: Game, strand: Strand) -> Game {
+  var after = copy game
+  _ = after.play(strand) catch _ { return game }
+  after
 }
 
 // Moves of one kind lead to the same game, but for the dots' names. All the strands inside a piece
