@@ -31,7 +31,7 @@ Cocoa draws AC, and ABCD sets hard! That claims 5 strands: AB AC AD BC CD.
   Hinge at D  ABCD, DE
 ```
 
-A sheet has 3 to 26 dots, though past a dozen the picture gets crowded and the lists are the better guide. Either cook can be a `human`, an `apprentice` who grabs the most strands, a `chef` who also weighs your reply, or a `master` who thinks for about a second, or up to three on the largest sheets. On 7 dots, Amber can force a win.
+A sheet has 3 to 26 dots, though past a dozen the picture gets crowded, a strand can run through another dot's letter, and the lists are the better guide. Either cook can be a `human`, an `apprentice` who grabs the most strands, a `chef` who also weighs your reply, or a `master` who thinks for about a second, or up to three on the largest sheets. On 7 dots, Amber can force a win.
 
 ## What's proved
 
@@ -53,7 +53,7 @@ The proofs stop at the game's state. They don't cover the text that's read or pr
 
 - That Laman's condition matches real rigidity, which is his theorem. The pieces are compared with linear algebra for all 32,768 webs on six dots, and for random ones on up to 26.
 - What's printed. In random two-person games on 3 to 26 dots, every announcement, list, refusal and verdict is compared with a plain referee that uses that algebra. The picture and the wrapping of long lists are tested on examples.
-- How well the computer plays: its search against one that skips nothing, how far ahead each strength looks, and that a master wins as Amber on 7 dots.
+- How well the computer plays: its search against one that skips nothing, how far ahead each strength looks, that a master wins as Amber on 7 dots against each of the computers, and that its search is never more than seven times as slow as in the opening.
 - Reading commands and options, quitting, and the exit codes, including 1 for input that can't be read.
 - Color on 16-color, 256-color and true-color terminals, and none in a pipe, on a dumb terminal or with NO_COLOR.
 - That nothing crashes or hangs.

@@ -1,5 +1,5 @@
-// Draws the sheet. The dots lie on a ring, so that no strand runs through a third dot. Their places
-// are only for show, and have no part in judging rigidity.
+// Draws the sheet. The dots lie on a ring, so that with up to 12 of them, no strand runs through a
+// third dot's letter. Their places are only for show, and have no part in judging rigidity.
 import math { tau }
 import ./canvas { Canvas, Ink, Spot }
 import ./dots { Dot, DotCount, letter }
