@@ -1,10 +1,7 @@
 # Notes
 
 ## Open questions
-- **Can a strand that was drawn inside a rigid piece be claimed later?** The spec says that it "scores nothing", and also that whoever stiffens a group "claims its unclaimed strands". Here, drawing it scores nothing, and it lies unclaimed until its piece is stiffened into a larger one. It then counts like any other strand. The other reading is that it never counts, and that can change the winner: on 6 dots, `AE DE BF EF CE AC AD CF AF CD BE` is 6 to 5 for Amber here, and would be 5 to 4 for Cocoa.
-- **May strands cross?** Here they may, and a crossing isn't a joint, since rigidity is judged from the connections alone.
-- **When does the game end?** Here it ends when all the dots are one rigid piece, since nothing can score after that.
-- **May the picture be ambiguous on a large sheet?** Here it may, past a dozen dots. On 13, the strand HJ runs through the letter I, and looks much like HI and IJ. The lists are exact. The other choices are no picture on those sheets, or one that's wider than 80 columns.
+None.
 
 ## Rules that must always hold
 1. A group is called rigid exactly when its connections would hold it rigid with the dots in general position.
@@ -13,12 +10,29 @@
 4. A strand that I've claimed is mine for good, and counts once.
 5. We take turns, one new strand each, and a mistyped or refused move costs me nothing.
 6. After each turn I'm shown every piece that still hinges, and where.
+7. Asking the coach never changes the game, not even the moves that a seeded computer goes on to choose.
+8. A move claims just what the coach said, and no reply claims more than its risk.
+9. On up to 7 dots, if I follow every hint, I finish at least as well as the first one said, whatever the other cook does.
 
 ## Other rules
 - Amber moves first. Nobody may pass or take back a move, and a claim earns no extra turn.
 - Each claimed strand is worth one point, including the one that did the stiffening. Equal scores are a tie.
+- A strand that's drawn inside a rigid piece lies unclaimed until that piece grows, and is then claimed like any other.
+- Strands may cross, and a crossing isn't a joint.
 - A lone strand is listed as a piece, but it takes a group of three or more dots to make a claim.
 - Letters may be in either case and either order, with spaces, hyphens or commas between them. A blank line shows the sheet again, `?` is `help`, and `exit` is `quit`.
 - The lists under the picture wrap at 80 columns. A turn's announcement is always one line, however many strands it names.
 - Quitting, or the end of the input, prints the score with no winner and exits with 0. A bad option exits with 2, and input that can't be read with 1.
 - On a color terminal, Amber's strands are yellow and Cocoa's magenta. There's no color in a pipe, or if NO_COLOR is set. As is the custom, an empty NO_COLOR counts as unset.
+
+### The coach
+- A move's *claim* is how many strands it would claim. Its *risk* is the most that the other cook could claim on the next turn, or 0 if the game would be over.
+- On up to 7 dots, a move's *worth* is the mover's final score minus the other's, if both then play to make their own lead as large as possible. On more dots, it's claim minus risk.
+- Among equally good moves or replies, the coach names the first alphabetically.
+- `moves`, `try` and `hint` may be in either case. Each prints its answer without the sheet, and the same cook is prompted again.
+- `moves` lists each strand that may be drawn once, in a row for its claim and risk, which is alphabetical and wraps like the other lists. `+0 -0` is written `Harmless`. Rows go by claim minus risk, highest first, and then by the higher claim.
+- What follows `try` and a space is read and refused just as a move is. Anything but two dots there, or nothing, is a mistyped line. So is `try` with a tab or a hyphen in place of that space.
+- `try` gives the move's announcement, and then that of the reply that claims most, or says that there'd be nothing to claim, or that the game would end.
+- `hint` names the move of highest worth. On up to 7 dots it says who'd win with best play and by how much, and on more that it looks only two turns ahead.
+- `--review` follows the game's last line, finished or not. It lists each move, by person or computer, that was worth less than the hint's, with the difference, or says `No mistakes.` Turns count both cooks' strands, from 1.
+- No answer or review takes more than a few seconds, on any sheet. The coach uses no color.
