@@ -1,7 +1,7 @@
 // What a cook can type.
 import ./dots { Dot, Strand }
 
-pub type Command = draw(Strand) | board | help | quit
+pub type Command = draw(Strand) | moves | board | help | quit
 
 pub type Mistake = unknown | same_dot
 
@@ -9,6 +9,7 @@ const separators = ascii_set(" \t-,")
 
 pub fn parse(line: [u8]) -> Command {
   match line.trim().lower_ascii() {
+    "moves" => :moves
     "board" | "" => :board
     "help" | "?" => :help
     "quit" | "exit" => :quit

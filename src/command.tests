@@ -15,3 +15,4 @@ expect parse(" QUIT ") == :quit
 expect parse("Exit") == :quit
 expect parse("?") == :help
 expect parse("") == :board
+expect parse(" Moves ") == :moves

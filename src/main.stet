@@ -3,6 +3,7 @@ import cli
 import io
 import random { Rng }
 import terminal
+import ./coach
 import ./command
 import ./dots { DotCount, Strand }
 import ./game { Game, Turn }
@@ -57,6 +58,7 @@ fn Session.ask(edit self) -> Strand? {
         reason = @game.refusal(strand) else return strand
         Console.print(report.refusal(@game, strand, reason))
       }
+      :moves => Console.print(report.moves(@game.to_move, coach.forecasts(@game)))
       :board => @show_board()
       :help => Console.print("\n{report.help}\n")
       :quit => return none

@@ -21,11 +21,13 @@ test "two people play to the end, and see the hinges after each turn" with scena
 }
 
 // The lines that follow the rules, with long lists unwrapped. This leaves out the pictures, which
-// have no lower-case letters.
+// have no lower-case letters or plus signs.
 fn spoken_lines(output: Str) -> List<Text> {
   (_, some(play)) = output.cut_text(report.help) else panic("a game opens with its rules")
   unwrapped = play.replace("\n" + " ".repeat(14), " ")
-  unwrapped.lines().filter(line => line != line.upper_ascii()).map(line => "{line}")
+  unwrapped.lines()
+    .filter(line => line != line.upper_ascii() or line.contains("+"))
+    .map(line => "{line}")
 }
 
 test "every word of a whole game is what a plain referee would say" (dot_count: DotCount, seed: Int)
@@ -165,5 +167,66 @@ test "an apprentice looks one turn ahead, a chef two, and a master to the end" w
   with_program(() => {
     output = transcript("--dots {dot_count} --amber {player} --cocoa {player} --seed {seed}", "")
     expect output.lines().filter(line => line.contains(" draws ")).join("\n") == expected.join("\n")
+  })
+}
+
+// All that's printed between the last two prompts.
+fn last_answer(arguments: Str, input: Str) -> Text {
+  lines = transcript("--cocoa human {arguments}", input).lines().map(line => "{line}")
+  answers = lines.split_where(line => line.contains(", join two dots from A to "))
+  answers[answers.size - 2].join("\n")
+}
+
+test "moves lists what each strand claims and gives away" with scenarios {
+  (dot_count, input, rows) = each(
+    (3, "ab\nbc\nmoves", "  +3 -0       AC"),
+    (5, "ab\ncd\nmoves", "  +0 -3       AC AD AE BC BD BE CE DE"),
+    (5, "ab\ncd\nbc\nMOVES", "  +3 -2       AC BD\n  +0 -3       AE BE CE DE\n  +0 -5       AD"),
+    (5, "ab\ncd\nbc\nad\nmoves", "  +5 -0       AC BD\n  +0 -5       AE BE CE DE"),
+    (6, "moves", "  Harmless    AB AC AD AE AF BC BD BE BF CD CE CF DE DF EF"),
+    (6, "bd\nbe\nef\nde\ndf\nbf\nmoves", "  Harmless    AC\n  +0 -3       AB AD AE AF BC CD CE CF"),
+  )
+
+  with_program(() => {
+    expect last_answer("--dots {dot_count}", input).cut('\n').1 == rows
+  })
+}
+
+test "a long row of moves wraps like the other lists" with scenarios {
+  with_program(() => {
+    expect last_answer("--dots 10", "ab\nbc\nde\nmoves").lines() == [
+      "What Cocoa would claim (+), and the most that Amber could claim next (-):",
+      "  +3 -0       AC",
+      "  +0 -3       AD AE AF AG AH AI AJ BD BE BF BG BH BI BJ CD CE CF CG CH CI CJ DF",
+      "              DG DH DI DJ EF EG EH EI EJ FG FH FI FJ GH GI GJ HI HJ IJ",
+    ]
+  })
+}
+
+// The plain referee is slow as a coach. These sheets have both ways of working out a move's worth.
+type CoachedSheet = Int where 3 <= it <= 9
+
+test "every word from the coach is what a plain referee would say" (
+  dot_count: CoachedSheet,
+  seed: Int,
+) with scenarios {
+  set_time_limit(120s)
+  var referee = Referee(dot_count), rng = random.new(seed), input = ""
+  while not referee.is_done() {
+    (one, other) = (rng.below(dot_count + 1), rng.below(dot_count + 1))
+    match rng.below(12) {
+      0 => {
+        input.add("moves\n")
+        referee.hear_moves()
+      }
+      else => {
+        input.add("{name_of([one, other])}\n")
+        referee.hear(one, other)
+      }
+    }
+  }
+
+  with_program(() => {
+    expect spoken_lines(transcript("--dots {dot_count} --cocoa human", input)) == referee.said
   })
 }

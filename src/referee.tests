@@ -118,3 +118,49 @@ fn Referee.strands_of(self, owner: Str) -> List<Strand> {
 fn names_of(strands: [Strand]) -> Text {
   strands.map(strand => name_of([strand.low, strand.high])).sorted().join(" ")
 }
+
+// The rest is the coach's part.
+
+pub fn Referee.hear_moves(edit self) {
+  (cook, rival) = (@cook_in(0), @cook_in(1))
+  @said.push("What {cook} would claim (+), and the most that {rival} could claim next (-):")
+  rated = @legal().map(strand => (@claim_of(strand), @risk_of(strand), strand))
+  for net in reverse -@drawn.size - 2..=@drawn.size + 1 {
+    for claims in reverse 0..=@drawn.size + 1 {
+      strands =
+        rated.filter(each => each.0 == claims and each.0 - each.1 == net).map(each => each.2)
+      label = "+{claims} -{claims - net}".replace("+0 -0", "Harmless")
+      if not strands.is_empty() { @show_row(label, names_of(strands)) }
+    }
+  }
+
+  @prompt()
+}
+
+fn Referee.cook_in(self, turns: Int) -> Str { cooks[(@drawn.size + turns) % 2] }
+
+// These are in alphabetical order.
+pub fn Referee.legal(self) -> List<Strand> {
+  var strands = List<Strand>()
+  for low in 0..@dot_count {
+    for high in low + 1..@dot_count { strands.push(Strand { low, high }) }
+  }
+
+  strands.filter(strand => not @is_done() and not @drawn.any(held => held.strand == strand))
+}
+
+// A referee who has said nothing but this move's announcement.
+fn Referee.after(self, strand: Strand) -> Referee {
+  var after = Referee { dot_count: @dot_count, framework: @framework, drawn: @drawn }
+  after.draw(strand)
+  after
+}
+
+fn Referee.claim_of(self, strand: Strand) -> Int {
+  @after(strand).strands_of(@cook_in(0)).size - @strands_of(@cook_in(0)).size
+}
+
+fn Referee.risk_of(self, strand: Strand) -> Int {
+  after = @after(strand)
+  after.legal().map(reply => after.claim_of(reply)).max() else 0
+}

@@ -1,5 +1,6 @@
 // The words that the referee says.
 import unicode/wrapping
+import ./coach { Forecast }
 import ./command { Mistake }
 import ./dots { DotSet, Strand, letter }
 import ./game { Cook, Game, Refusal, Turn }
@@ -17,6 +18,7 @@ pub const help = """
   more strands wins. In the picture, strands are dotted until they're claimed.
 
     A C     join dots A and C (ac and a-c work too)
+    moves   list what each move claims and gives away
     board   show the sheet again
     help    show these rules
     quit    leave the game
@@ -108,4 +110,20 @@ pub fn ending(game: Game) -> Text {
   if not game.is_over() { return "The cage is left unfinished: {scores}." }
   verdict = if game.leader() is some(winner) { "{winner.title} wins!" } else { "It's a tie." }
   "The cage is rigid: {scores}. {verdict}"
+}
+
+// Moves with the same claim and risk share a row, and the best rows come first.
+pub fn moves(cook: Cook, forecasts: [Forecast]) -> Text {
+  rival = cook.rival()
+  var lines: List<Text> = [
+    "What {cook.title} would claim (+), and the most that {rival.title} could claim next (-):",
+  ]
+
+  ranked = forecasts.sorted_by(each => (-each.net(), -each.claims))
+  for (claims, risk), alike in ranked.group_by(each => (each.claims, each.risk)) {
+    label = if claims == 0 and risk == 0 { "Harmless" } else { "+{claims} -{risk}" }
+    lines.push(row(label, strand_names(alike.map(each => each.strand))))
+  }
+
+  lines.join("\n")
 }

@@ -41,3 +41,22 @@ test "only a finished game has a winner" {
   expect ending(game_after(6, "AB BC CD AD AC BD AE EF BF AF"))
     == "The cage is rigid: Amber 5, Cocoa 5. It's a tie."
 }
+
+test "rows of moves go by claim minus risk, and then by claim" {
+  forecasts = [
+    ("AB", 0, 3),
+    ("AC", 0, 0),
+    ("AD", 2, 5),
+    ("AE", 10, 10),
+    ("BC", 0, 3),
+    ("BD", 1, 0),
+  ].map(((name, claims, risk)) => Forecast { strand: named(name), claims, risk })
+  expect moves(:cocoa, forecasts).lines() == [
+    "What Cocoa would claim (+), and the most that Amber could claim next (-):",
+    "  +1 -0       BD",
+    "  +10 -10     AE",
+    "  Harmless    AC",
+    "  +2 -5       AD",
+    "  +0 -3       AB BC",
+  ]
+}
