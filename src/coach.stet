@@ -13,9 +13,26 @@ pub fn forecasts(game: Game) -> List<Forecast> {
 }
 
 fn forecast(game: Game, strand: Strand) -> Forecast {
-  (turn, after) = suppose(game, strand)
-  risk = if strongest_turn(after) is some(reply) { reply.claimed.size } else { 0 }
+  Preview { turn, reply } = preview(game, strand)
+  risk = if reply is :strongest(next) { next.claimed.size } else { 0 }
   Forecast { strand, claims: turn.claimed.size, risk }
+}
+
+// What a move would do, and what could come of it on the next turn.
+pub data Preview { turn: Turn, reply: Reply }
+
+pub type Reply = strongest(Turn) | nothing_to_claim | game_over
+
+pub fn preview(game: Game, strand: Strand) -> Preview {
+  require game.refusal(strand) is none
+
+  (turn, after) = suppose(game, strand)
+  reply: Reply = match strongest_turn(after) {
+    some(next) => :strongest(next)
+    none => if after.is_over() { :game_over } else { :nothing_to_claim }
+  }
+
+  Preview { turn, reply }
 }
 
 // The turn that claims most, and the first alphabetically of those. It's none if nothing can be

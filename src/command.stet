@@ -1,7 +1,7 @@
 // What a cook can type.
 import ./dots { Dot, Strand }
 
-pub type Command = draw(Strand) | moves | board | help | quit
+pub type Command = draw(Strand) | moves | preview(Strand) | board | help | quit
 
 pub type Mistake = unknown | same_dot
 
@@ -13,7 +13,10 @@ pub fn parse(line: [u8]) -> Command {
     "board" | "" => :board
     "help" | "?" => :help
     "quit" | "exit" => :quit
-    other => :draw(parse_strand(other))
+    other => match other.strip_prefix("try ") {
+      some(rest) => :preview(parse_strand(rest.trim()))
+      none => :draw(parse_strand(other))
+    }
   }
 }
 

@@ -16,3 +16,11 @@ expect parse("Exit") == :quit
 expect parse("?") == :help
 expect parse("") == :board
 expect parse(" Moves ") == :moves
+
+test "what follows try and a space is read as a move is" {
+  expect parse(each("try AC", "TRY ca", " Try  c - A\t", "try a,c"))
+    == :preview(Strand { low: 0, high: 2 })
+  expect parse("try aa") fails :same_dot
+  expect parse(each("try", "try ", "try a", "try abc", "try quit", "try try ac")) fails :unknown
+  expect parse(each("tryac", "try-ac", "try\tac")) fails :unknown
+}

@@ -59,6 +59,10 @@ fn Session.ask(edit self) -> Strand? {
         Console.print(report.refusal(@game, strand, reason))
       }
       :moves => Console.print(report.moves(@game.to_move, coach.forecasts(@game)))
+      :preview(strand) => Console.print(match @game.refusal(strand) {
+        some(reason) => report.refusal(@game, strand, reason)
+        none => report.preview(coach.preview(@game, strand))
+      })
       :board => @show_board()
       :help => Console.print("\n{report.help}\n")
       :quit => return none

@@ -203,6 +203,54 @@ test "a long row of moves wraps like the other lists" with scenarios {
   })
 }
 
+test "try shows a move and the reply that claims most" with scenarios {
+  square = "ab\nbc\ncd\nad\nac\n"
+  (input, first, second) = each(
+    ("try ab", "Amber draws AB. Nothing stiffens.", "Cocoa would have nothing to claim."),
+    (
+      "ab\nTry C-B",
+      "Cocoa draws BC. Nothing stiffens.",
+      "Suppose Amber draws AC, and ABC sets hard! That claims 3 strands: AB AC BC.",
+    ),
+    (
+      "{square}try b d",
+      "Cocoa draws BD inside a piece that's already rigid, and scores nothing.",
+      "Amber would have nothing to claim.",
+    ),
+    (
+      "{square}try ae",
+      "Cocoa draws AE. Nothing stiffens.",
+      "Suppose Amber draws BE, and ABCDE sets hard! That claims 2 strands: AE BE.",
+    ),
+    (
+      "{square}ae\ntry e, b",
+      "Amber draws BE, and ABCDE sets hard! That claims 2 strands: AE BE.",
+      "That would end the game.",
+    ),
+    (
+      "{square}ae\ntry bd",
+      "Amber draws BD inside a piece that's already rigid, and scores nothing.",
+      "Suppose Cocoa draws BE, and ABCDE sets hard! That claims 3 strands: AE BD BE.",
+    ),
+  )
+
+  with_program(() => {
+    expect last_answer("--dots 5", input) == "Suppose {first}\n{second}"
+  })
+}
+
+test "try is refused just as a move is" with scenarios {
+  (line, answer) = each(
+    ("try ab", "AB has already been drawn."),
+    ("try aa", "A strand needs two different dots."),
+    ("try af", "There's no dot F among these 5."),
+    ("try", "Type two dots, such as A C, or type help."),
+    ("try quit", "Type two dots, such as A C, or type help."),
+  )
+
+  with_program(() => { expect last_answer("--dots 5", "ab\n{line}") == answer })
+}
+
 // The plain referee is slow as a coach. These sheets have both ways of working out a move's worth.
 type CoachedSheet = Int where 3 <= it <= 9
 
@@ -218,6 +266,10 @@ test "every word from the coach is what a plain referee would say" (
       0 => {
         input.add("moves\n")
         referee.hear_moves()
+      }
+      1..=3 => {
+        input.add("try {name_of([one, other])}\n")
+        referee.hear_try(one, other)
       }
       else => {
         input.add("{name_of([one, other])}\n")

@@ -29,6 +29,13 @@ pub fn name_of(dots: [Int]) -> Text {
 
 // Answers a cook who names these two dots.
 pub fn Referee.hear(edit self, one: Dot, other: Dot) {
+  strand = @accept(one, other) else return @prompt()
+  @draw(strand)
+  @show_position()
+}
+
+// The strand between two dots, or none after saying why it can't be drawn.
+fn Referee.accept(edit self, one: Dot, other: Dot) -> Strand? {
   if one == other { return @refuse("A strand needs two different dots.") }
 
   strand = Strand { low: min(one, other), high: max(one, other) }
@@ -37,14 +44,13 @@ pub fn Referee.hear(edit self, one: Dot, other: Dot) {
   } else if @drawn.any(held => held.strand == strand) {
     @refuse("{names_of([strand])} has already been drawn.")
   } else {
-    @draw(strand)
-    @show_position()
+    strand
   }
 }
 
-fn Referee.refuse(edit self, why: Str) {
+fn Referee.refuse(edit self, why: Str) -> Strand? {
   @said.push(why)
-  @prompt()
+  none
 }
 
 fn Referee.draw(edit self, strand: Strand) {
@@ -133,6 +139,20 @@ pub fn Referee.hear_moves(edit self) {
       if not strands.is_empty() { @show_row(label, names_of(strands)) }
     }
   }
+
+  @prompt()
+}
+
+pub fn Referee.hear_try(edit self, one: Dot, other: Dot) {
+  strand = @accept(one, other) else return @prompt()
+  after = @after(strand)
+  risk = @risk_of(strand)
+  @said.push("Suppose {after.said[0]}")
+  @said.push(match after.legal().first_where(reply => after.claim_of(reply) == risk) {
+    none => "That would end the game."
+    some(_) if risk == 0 => "{@cook_in(1)} would have nothing to claim."
+    some(reply) => "Suppose {after.after(reply).said[0]}"
+  })
 
   @prompt()
 }

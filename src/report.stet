@@ -1,6 +1,6 @@
 // The words that the referee says.
 import unicode/wrapping
-import ./coach { Forecast }
+import ./coach { Forecast, Preview }
 import ./command { Mistake }
 import ./dots { DotSet, Strand, letter }
 import ./game { Cook, Game, Refusal, Turn }
@@ -19,6 +19,7 @@ pub const help = """
 
     A C     join dots A and C (ac and a-c work too)
     moves   list what each move claims and gives away
+    try AC  see what a move would do, without making it
     board   show the sheet again
     help    show these rules
     quit    leave the game
@@ -126,4 +127,14 @@ pub fn moves(cook: Cook, forecasts: [Forecast]) -> Text {
   }
 
   lines.join("\n")
+}
+
+pub fn preview(supposed: Preview) -> Text {
+  sequel = match supposed.reply {
+    :strongest(reply) => "Suppose {turn(reply)}"
+    :nothing_to_claim => "{supposed.turn.cook.rival().title} would have nothing to claim."
+    :game_over => "That would end the game."
+  }
+
+  "Suppose {turn(supposed.turn)}\n{sequel}"
 }
