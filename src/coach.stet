@@ -1,6 +1,7 @@
 // The coach says what moves would lead to, by playing them on copies of the game.
-import ./dots { Strand, all_strands }
+import ./dots { Strand }
 import ./game { Game, Turn }
+import ./search
 
 // What a move would claim, and the most that the other cook could claim on the next turn.
 pub data Forecast { strand: Strand, claims: Int, risk: Int }
@@ -9,7 +10,7 @@ pub fn Forecast.net(self) -> Int { @claims - @risk }
 
 // One for each strand that may be drawn, in alphabetical order.
 pub fn forecasts(game: Game) -> List<Forecast> {
-  legal_moves(game).map(strand => forecast(game, strand))
+  game.legal_moves().map(strand => forecast(game, strand))
 }
 
 fn forecast(game: Game, strand: Strand) -> Forecast {
@@ -39,7 +40,7 @@ pub fn preview(game: Game, strand: Strand) -> Preview {
 // claimed.
 fn strongest_turn(game: Game) -> Turn? {
   var strongest: Turn? = none, most = 0
-  for strand in legal_moves(game) {
+  for strand in game.legal_moves() {
     (turn, _) = suppose(game, strand)
     if turn.claimed.size > most {
       most = turn.claimed.size
@@ -50,9 +51,38 @@ fn strongest_turn(game: Game) -> Turn? {
   strongest
 }
 
-// These are in alphabetical order.
-fn legal_moves(game: Game) -> List<Strand> {
-  all_strands(game.dot_count).filter(strand => game.refusal(strand) is none)
+// How far the coach looks to judge what a move is worth.
+pub type Horizon = whole_game | two_turns
+
+pub fn horizon(game: Game) -> Horizon {
+  if game.dot_count <= 7 { :whole_game } else { :two_turns }
+}
+
+// The mover's final lead with best play, or on a large sheet, the move's claim minus its risk.
+fn worth(game: Game, strand: Strand) -> Int {
+  match horizon(game) {
+    :whole_game => {
+      (turn, after) = suppose(game, strand)
+      after.score(turn.cook) - after.score(turn.cook.rival()) - search.best_gain(after)
+    }
+    :two_turns => forecast(game, strand).net()
+  }
+}
+
+pub data Hint { strand: Strand, worth: Int }
+
+// The move of highest worth, and the first alphabetically of those.
+pub fn hint(game: Game) -> Hint {
+  require not game.is_over()
+
+  moves = game.legal_moves()
+  var best = Hint { strand: moves[0], worth: worth(game, moves[0]) }
+  for strand in moves[1..] {
+    candidate = Hint { strand, worth: worth(game, strand) }
+    if candidate.worth > best.worth { best = candidate }
+  }
+
+  best
 }
 
 // The turn that a legal move would be, and the game after it.

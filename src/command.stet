@@ -1,7 +1,7 @@
 // What a cook can type.
 import ./dots { Dot, Strand }
 
-pub type Command = draw(Strand) | moves | preview(Strand) | board | help | quit
+pub type Command = draw(Strand) | moves | preview(Strand) | hint | board | help | quit
 
 pub type Mistake = unknown | same_dot
 
@@ -10,6 +10,7 @@ const separators = ascii_set(" \t-,")
 pub fn parse(line: [u8]) -> Command {
   match line.trim().lower_ascii() {
     "moves" => :moves
+    "hint" => :hint
     "board" | "" => :board
     "help" | "?" => :help
     "quit" | "exit" => :quit

@@ -16,6 +16,7 @@ expect parse("Exit") == :quit
 expect parse("?") == :help
 expect parse("") == :board
 expect parse(" Moves ") == :moves
+expect parse("HINT") == :hint
 
 test "what follows try and a space is read as a move is" {
   expect parse(each("try AC", "TRY ca", " Try  c - A\t", "try a,c"))

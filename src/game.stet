@@ -1,5 +1,5 @@
 // The rules of the duel: whose turn it is, which strands may be drawn, and who claims them.
-import ./dots { DotCount, DotSet, Strand, sheet }
+import ./dots { DotCount, DotSet, Strand, all_strands, sheet }
 import ./laman { is_rigid }
 import ./lattice { Effect, Lattice }
 
@@ -91,6 +91,11 @@ pub fn Game.refusal(self, strand: Strand) -> Refusal? {
   if strand.high >= @dot_count { return :off_sheet }
   if @drawn.any(each => each.strand == strand) { return :already_drawn }
   none
+}
+
+// These are in alphabetical order.
+pub fn Game.legal_moves(self) -> List<Strand> {
+  all_strands(@dot_count).filter(strand => @refusal(strand) is none)
 }
 
 pub fn Game.play(edit self, strand: Strand) -> Turn {

@@ -63,6 +63,7 @@ fn Session.ask(edit self) -> Strand? {
         some(reason) => report.refusal(@game, strand, reason)
         none => report.preview(coach.preview(@game, strand))
       })
+      :hint => Console.print(report.hint(@game, coach.hint(@game)))
       :board => @show_board()
       :help => Console.print("\n{report.help}\n")
       :quit => return none

@@ -1,6 +1,6 @@
 // These tests run the real main on a simulated machine.
 import server/scenarios { becomes_true, run_command, start_command }
-import ./referee { Referee, name_of }
+import ./referee { Referee, Solved, name_of }
 
 fn with_program(scene: fn()) { scenarios.run(main, autostart: false, scene) }
 
@@ -251,6 +251,38 @@ test "try is refused just as a move is" with scenarios {
   with_program(() => { expect last_answer("--dots 5", "ab\n{line}") == answer })
 }
 
+test "hint names the best move, and on a small sheet, who'd win" with scenarios {
+  (dot_count, input, answer) = each(
+    (3, "ab\nbc\nhint", "AC. With best play, Amber wins by 3."),
+    (5, "hint", "AB. With best play, Cocoa wins by 3."),
+    (6, "bd\nbe\nef\nde\ndf\nbf\nhint", "AC. With best play, it's a tie."),
+    (7, "hint", "AB. With best play, Amber wins by 4."),
+    (7, "ab\nHint", "CD. With best play, Amber wins by 4."),
+    (7, "ab\nbc\nhint", "AC. With best play, Amber wins by 6."),
+    (7, "ab\nbc\nac\nhint", "DE. With best play, Amber wins by 6."),
+    (8, "hint", "AB. That looks only two turns ahead."),
+    (10, "ab\nbc\nhint", "AC. That looks only two turns ahead."),
+    (10, "ab\nbc\nde\nhint", "AC. That looks only two turns ahead."),
+    (10, "ab\nbc\nde\nac\nhint", "FG. That looks only two turns ahead."),
+  )
+
+  with_program(() => {
+    expect last_answer("--dots {dot_count}", input) == "Hint: {answer}"
+  })
+}
+
+test "the help lists the coach's commands" with scenarios {
+  with_program(() => {
+    expect last_answer("", "help").contains("""
+        A C     join dots A and C (ac and a-c work too)
+        moves   list what each move claims and gives away
+        try AC  see what a move would do, without making it
+        hint    suggest a move
+        board   show the sheet again
+      """)
+  })
+}
+
 // The plain referee is slow as a coach. These sheets have both ways of working out a move's worth.
 type CoachedSheet = Int where 3 <= it <= 9
 
@@ -259,7 +291,7 @@ test "every word from the coach is what a plain referee would say" (
   seed: Int,
 ) with scenarios {
   set_time_limit(120s)
-  var referee = Referee(dot_count), rng = random.new(seed), input = ""
+  var referee = Referee(dot_count), solved = Solved(), rng = random.new(seed), input = ""
   while not referee.is_done() {
     (one, other) = (rng.below(dot_count + 1), rng.below(dot_count + 1))
     match rng.below(12) {
@@ -270,6 +302,10 @@ test "every word from the coach is what a plain referee would say" (
       1..=3 => {
         input.add("try {name_of([one, other])}\n")
         referee.hear_try(one, other)
+      }
+      4 => {
+        input.add("hint\n")
+        referee.hear_hint(edit solved)
       }
       else => {
         input.add("{name_of([one, other])}\n")

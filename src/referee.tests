@@ -157,6 +157,20 @@ pub fn Referee.hear_try(edit self, one: Dot, other: Dot) {
   @prompt()
 }
 
+pub fn Referee.hear_hint(edit self, edit solved: Solved) {
+  (strand, worth) = @best_move(edit solved)
+  outlook = if @dot_count > 7 {
+    "That looks only two turns ahead."
+  } else if worth == 0 {
+    "With best play, it's a tie."
+  } else {
+    "With best play, {@cook_in(Int(worth < 0))} wins by {worth.abs()}."
+  }
+
+  @said.push("Hint: {names_of([strand])}. {outlook}")
+  @prompt()
+}
+
 fn Referee.cook_in(self, turns: Int) -> Str { cooks[(@drawn.size + turns) % 2] }
 
 // These are in alphabetical order.
@@ -183,4 +197,47 @@ fn Referee.claim_of(self, strand: Strand) -> Int {
 fn Referee.risk_of(self, strand: Strand) -> Int {
   after = @after(strand)
   after.legal().map(reply => after.claim_of(reply)).max() else 0
+}
+
+pub fn Referee.best_move(self, edit solved: Solved) -> (Strand, Int) {
+  rated = @legal().map(strand => (strand, @worth_of(strand, edit solved)))
+  highest = rated.map(each => each.1).max()
+  rated.first_where(each => each.1 == highest) else panic("the game isn't over")
+}
+
+pub fn Referee.worth_of(self, strand: Strand, edit solved: Solved) -> Int {
+  if @dot_count > 7 { return @claim_of(strand) - @risk_of(strand) }
+
+  lead = @strands_of(@cook_in(0)).size - @strands_of(@cook_in(1)).size
+  lead + @claim_of(strand) - @after(strand).gain_to_come(edit solved)
+}
+
+// What the cook to move gains with best play, for each shape on one sheet that's been met.
+pub type Solved = Map<Text, Int>
+
+// This tries every line of play.
+fn Referee.gain_to_come(self, edit solved: Solved) -> Int {
+  shape = @shape()
+  if solved.get(shape) is some(known) { return known }
+
+  gains = @legal().map(strand => @claim_of(strand) - @after(strand).gain_to_come(edit solved))
+  solved[shape] = gains.max() else 0
+  solved[shape]
+}
+
+// For each pair of dots, whether it has no strand, an unclaimed one or a claimed one. The dots are
+// put in order by their strands, so that most positions that differ only in their dots' names have
+// the same shape. Any order would be sound.
+pub fn Referee.shape(self) -> Text {
+  var links = List.filled(@dot_count, List.filled(@dot_count, 0))
+  for held in @drawn {
+    link = if held.owner == nobody { 1 } else { 8 }
+    links[held.strand.low][held.strand.high] = link
+    links[held.strand.high][held.strand.low] = link
+  }
+
+  dots = List.filled_by(@dot_count, dot => Int(dot))
+  order =
+    dots.sorted_by(dot => (links[dot].sum(), dots.sum(far => links[dot][far] * links[far].sum())))
+  order.flat_map(one => order.map(other => "{links[one][other]}")).join("")
 }

@@ -1,6 +1,6 @@
 // The words that the referee says.
 import unicode/wrapping
-import ./coach { Forecast, Preview }
+import ./coach { Forecast, Hint, Preview }
 import ./command { Mistake }
 import ./dots { DotSet, Strand, letter }
 import ./game { Cook, Game, Refusal, Turn }
@@ -20,6 +20,7 @@ pub const help = """
     A C     join dots A and C (ac and a-c work too)
     moves   list what each move claims and gives away
     try AC  see what a move would do, without making it
+    hint    suggest a move
     board   show the sheet again
     help    show these rules
     quit    leave the game
@@ -137,4 +138,17 @@ pub fn preview(supposed: Preview) -> Text {
   }
 
   "Suppose {turn(supposed.turn)}\n{sequel}"
+}
+
+pub fn hint(game: Game, best: Hint) -> Text {
+  outlook = match coach.horizon(game) {
+    :whole_game if best.worth == 0 => "With best play, it's a tie."
+    :whole_game => {
+      winner = if best.worth > 0 { game.to_move } else { game.to_move.rival() }
+      "With best play, {winner.title} wins by {best.worth.abs()}."
+    }
+    :two_turns => "That looks only two turns ahead."
+  }
+
+  "Hint: {best.strand}. {outlook}"
 }

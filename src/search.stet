@@ -39,6 +39,19 @@ pub fn choose(game: Game, turns: Int, edit rng: Rng, trials: Int = trials_per_mo
   chosen
 }
 
+// How many more strands the cook to move will go on to claim than their rival, with best play. It
+// never gives up, so it only suits a small sheet.
+pub fn best_gain(game: Game) -> Int {
+  if game.is_over() { return 0 }
+
+  var search = Search { strands: game.legal_moves(), trials_left: Int.max_value() }
+  best = search.best(game, search.strands.size, -unbeatable, unbeatable) catch OutOfTrials {} {
+    panic("no search has that many trials")
+  }
+
+  best.gain
+}
+
 // The gain is exact if it's between `floor` and `ceiling`. Outside those, one cook or the other has
 // a better move earlier on, so a bound will do.
 fn Search.best(edit self, game: Game, depth: Int, floor: Int, ceiling: Int) -> Choice {
