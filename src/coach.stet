@@ -1,6 +1,6 @@
 // The coach says what moves would lead to, by playing them on copies of the game.
 import ./dots { Strand }
-import ./game { Game, Turn }
+import ./game { Cook, Game, Turn }
 import ./search
 
 // What a move would claim, and the most that the other cook could claim on the next turn.
@@ -83,6 +83,32 @@ pub fn hint(game: Game) -> Hint {
   }
 
   best
+}
+
+// A move that was worth less than the hint's.
+pub data Misstep { turn_number: Int, cook: Cook, drew: Strand, better: Strand, margin: Int }
+
+// Plays the game again from the start, and asks for a hint before each turn.
+pub fn review(game: Game) -> List<Misstep> {
+  var replay = Game(game.dot_count), missteps = List<Misstep>()
+  for at, drawn in game.drawn {
+    best = hint(replay)
+    margin = best.worth - worth(replay, drawn.strand)
+    (turn, after) = suppose(replay, drawn.strand)
+    if margin > 0 {
+      missteps.push(Misstep {
+        turn_number: at + 1,
+        cook: turn.cook,
+        drew: turn.strand,
+        better: best.strand,
+        margin,
+      })
+    }
+
+    replay = after
+  }
+
+  missteps
 }
 
 // The turn that a legal move would be, and the game after it.

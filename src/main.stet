@@ -21,6 +21,7 @@ data Options {
   amber: Player = :human,  // who moves first
   cocoa: Player = :chef,   // who moves second
   seed: u64?,              // makes the computer's choices repeatable
+  review: Bool,            // after the game, list the moves that could have been better
 }
 
 Options is cli.Cli { dots as "-n --dots", amber as "--amber", cocoa as "--cocoa" }
@@ -96,6 +97,9 @@ fn run(options: Options) {
   }
 
   Console.print(report.ending(session.game))
+  if options.review {
+    Console.print("\n{report.review(session.game, coach.review(session.game))}")
+  }
 }
 
 fn main() -> u8 {

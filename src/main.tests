@@ -314,7 +314,71 @@ test "every word from the coach is what a plain referee would say" (
     }
   }
 
+  referee.give_review(edit solved)
   with_program(() => {
-    expect spoken_lines(transcript("--dots {dot_count} --cocoa human", input)) == referee.said
+    output = transcript("--dots {dot_count} --cocoa human --review", input)
+    expect spoken_lines(output) == referee.said
+  })
+}
+
+// What --review adds to the end of a game. It must leave the rest as it was.
+fn review_of(arguments: Str, moves: Str) -> Text {
+  input = moves.replace(" ", "\n")
+  transcript("{arguments} --review", input).strip_prefix(transcript(arguments, input))
+    else panic("the review changed the game")
+}
+
+test "a review follows a finished game, and lists each move that fell short" with scenarios {
+  with_program(() => {
+    expect review_of("--dots 6 --cocoa human", "AE DE BF EF CE AC AD CF AF CD BE").lines() == [
+      "",
+      "Review, against best play:",
+      "  Turn 3: Amber drew BF, but AD was better by 6.",
+      "  Turn 4: Cocoa drew EF, but AD was better by 5.",
+      "  Turn 5: Amber drew CE, but AF was better by 2.",
+      "  Turn 7: Amber drew AD, but AF was better by 2.",
+      "  Turn 8: Cocoa drew CF, but BE was better by 2.",
+      "  Turn 9: Amber drew AF, but AB was better by 5.",
+      "  Turn 10: Cocoa drew CD, but AB was better by 7.",
+    ]
+  })
+}
+
+test "a review follows quit or the end of the input too" with scenarios {
+  with_program(() => {
+    expect review_of("--dots 6 --cocoa human", "bd be ef de df bf hint moves quit").lines() == [
+      "",
+      "Review, against best play:",
+      "  Turn 3: Amber drew EF, but DE was better by 3.",
+      "  Turn 6: Cocoa drew BF, but AB was better by 1.",
+    ]
+
+    expect review_of("--dots 10 --cocoa human", "moves ab bc hint de hint moves ac hint").lines()
+      == [
+        "",
+        "Review, looking only two turns ahead:",
+        "  Turn 2: Cocoa drew BC, but CD was better by 3.",
+        "  Turn 3: Amber drew DE, but AC was better by 6.",
+      ]
+  })
+}
+
+test "a review says when there were no mistakes" with scenarios {
+  (arguments, moves, basis) = each(
+    ("--dots 3 --cocoa human", "ab bc moves hint ac", "against best play"),
+    ("--dots 7", "quit", "against best play"),
+    ("--dots 6 --amber master --cocoa master --seed 1", "", "against best play"),
+    ("--dots 8 --amber chef --cocoa chef --seed 1", "", "looking only two turns ahead"),
+  )
+
+  with_program(() => {
+    expect review_of(arguments, moves) == "\nReview, {basis}:\n  No mistakes.\n"
+  })
+}
+
+test "a review judges the computer's moves too" with scenarios {
+  with_program(() => {
+    expect review_of("--dots 8 --cocoa apprentice --seed 3", "ab")
+      .ends_with(":\n  Turn 2: Cocoa drew BC, but CD was better by 3.\n")
   })
 }

@@ -171,6 +171,25 @@ pub fn Referee.hear_hint(edit self, edit solved: Solved) {
   @prompt()
 }
 
+pub fn Referee.give_review(edit self, edit solved: Solved) {
+  basis = if @dot_count > 7 { "looking only two turns ahead" } else { "against best play" }
+  @said.push("Review, {basis}:")
+  var earlier = Referee(@dot_count), is_flawless = true
+  for at, held in @drawn {
+    (better, worth) = earlier.best_move(edit solved)
+    loss = worth - earlier.worth_of(held.strand, edit solved)
+    if loss > 0 {
+      made = "Turn {at + 1}: {cooks[at % 2]} drew {names_of([held.strand])}"
+      @said.push("  {made}, but {names_of([better])} was better by {loss}.")
+      is_flawless = false
+    }
+
+    earlier.draw(held.strand)
+  }
+
+  if is_flawless { @said.push("  No mistakes.") }
+}
+
 fn Referee.cook_in(self, turns: Int) -> Str { cooks[(@drawn.size + turns) % 2] }
 
 // These are in alphabetical order.

@@ -1,6 +1,6 @@
 // The words that the referee says.
 import unicode/wrapping
-import ./coach { Forecast, Hint, Preview }
+import ./coach { Forecast, Hint, Misstep, Preview }
 import ./command { Mistake }
 import ./dots { DotSet, Strand, letter }
 import ./game { Cook, Game, Refusal, Turn }
@@ -151,4 +151,19 @@ pub fn hint(game: Game, best: Hint) -> Text {
   }
 
   "Hint: {best.strand}. {outlook}"
+}
+
+pub fn review(game: Game, missteps: [Misstep]) -> Text {
+  heading = match coach.horizon(game) {
+    :whole_game => "Review, against best play:"
+    :two_turns => "Review, looking only two turns ahead:"
+  }
+
+  lines = if missteps.is_empty() { "  No mistakes." } else { missteps.map(misstep).join("\n") }
+  "{heading}\n{lines}"
+}
+
+fn misstep(made: Misstep) -> Text {
+  "  Turn {made.turn_number}: {made.cook.title} drew {made.drew}, "
+    + "but {made.better} was better by {made.margin}."
 }
