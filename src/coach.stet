@@ -77,12 +77,36 @@ pub fn hint(game: Game) -> Hint {
 
   moves = game.legal_moves()
   var best = Hint { strand: moves[0], worth: worth(game, moves[0]) }
+  var replies = copy moves
   for strand in moves[1..] {
+    if horizon(game) is :two_turns and nets_at_most(game, strand, best.worth, edit replies) {
+      continue
+    }
+
     candidate = Hint { strand, worth: worth(game, strand) }
     if candidate.worth > best.worth { best = candidate }
   }
 
   best
+}
+
+// Whether a move's claim minus its risk is no more than the limit. One strong reply settles that,
+// and it tends to answer the next move too, so it goes to the front of `replies`. Trying every
+// reply to every move would hold up a review on 26 dots for seven seconds.
+fn nets_at_most(game: Game, strand: Strand, limit: Int, edit replies: List<Strand>) -> Bool {
+  (turn, after) = suppose(game, strand)
+  excess = turn.claimed.size - limit
+  if excess <= 0 { return true }
+
+  for at in 0..replies.size {
+    reply = replies[at]
+    if after.refusal(reply) is none and suppose(after, reply).0.claimed.size >= excess {
+      replies.swap(0, at)
+      return true
+    }
+  }
+
+  false
 }
 
 // A move that was worth less than the hint's.

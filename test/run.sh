@@ -12,6 +12,14 @@ done > moves
 test "$(grep -c ' draws ' out)" = 302
 tail -n 1 out | grep -q '^The cage is rigid'
 
+# The coach answers at every turn of that game, and reviews it.
+awk '{ print "moves"; print "hint"; print "try " $0; print }' moves > asked
+"$PROGRAM" --dots 26 --cocoa human --review < asked > out
+test "$(grep -c '^What .* would claim' out)" = 302
+test "$(grep -c '^Hint: ' out)" = 302
+grep -q '^That would end the game' out
+test "$(tail -n 1 out)" = '  Turn 277: Amber drew AY, but YZ was better by 23.'
+
 # The computer finishes a game on the largest sheet, and every strand ends up with one cook.
 "$PROGRAM" --dots 26 --amber chef --cocoa apprentice --seed 1 < /dev/null > out
 scores=$(sed -n 's/^The cage is rigid: Amber \([0-9]*\), Cocoa \([0-9]*\)\..*/\1 + \2/p' out)
