@@ -1,5 +1,6 @@
 // These tests run the real main on a simulated machine.
 import server/scenarios { becomes_true, run_command, start_command }
+import ./helpers { shuffled_strands }
 import ./referee { Referee, Solved, name_of }
 
 fn with_program(scene: fn()) { scenarios.run(main, autostart: false, scene) }
@@ -380,5 +381,45 @@ test "a review judges the computer's moves too" with scenarios {
   with_program(() => {
     expect review_of("--dots 8 --cocoa apprentice --seed 3", "ab")
       .ends_with(":\n  Turn 2: Cocoa drew BC, but CD was better by 3.\n")
+  })
+}
+
+// What's printed of the game itself, once the prompts and the coach's answers are left out.
+fn without_coaching(output: Str) -> List<Text> {
+  answers = ["Amber, ", "Cocoa, ", "What ", "  +", "  Harmless", "Suppose ", "That would", "Hint: "]
+  spoken_lines(output).filter(line => {
+    not (answers.any(start => line.starts_with(start))
+      or line.ends_with("would have nothing to claim.")
+      or line.ends_with("has already been drawn."))
+  })
+}
+
+test "asking the coach doesn't change the game, or what a seeded computer chooses" (
+  dot_count: CoachedSheet,
+  seed: u64,
+) with scenarios {
+  set_time_limit(120s)
+  arguments = "--dots {dot_count} --cocoa {each("apprentice", "chef")} --seed {seed}"
+  strands = shuffled_strands(dot_count, Int(seed % 1000))
+  with_program(() => {
+    plain = transcript(arguments, strands.map(strand => "{strand}\n").join(""))
+    asking = strands.map(strand => "moves\ntry {strand}\nhint\n{strand}\n").join("")
+    expect without_coaching(transcript(arguments, asking)) == without_coaching(plain)
+  })
+}
+
+test "the coach's answers have no color, even on a color terminal" with scenarios {
+  with_program(() => {
+    process = start_command(
+      "TERM=xterm --dots 4 --cocoa human --review",
+      piped_input: "ab\nbc\nac\nad\nmoves\ntry bd\nhint\n",
+      has_terminal: true,
+    )
+
+    expect process.wait_for_exit(1s) == 0
+    shown = process.stdout()
+    (sheets, some(answers)) = shown.cut_text("What Amber") else panic("moves was answered")
+    expect sheets.contains("\u{1b}") and not answers.contains("\u{1b}")
+    expect answers.contains("Hint: ") and answers.contains("Turn 2: ")
   })
 }

@@ -203,7 +203,7 @@ pub fn Referee.legal(self) -> List<Strand> {
 }
 
 // A referee who has said nothing but this move's announcement.
-fn Referee.after(self, strand: Strand) -> Referee {
+pub fn Referee.after(self, strand: Strand) -> Referee {
   var after = Referee { dot_count: @dot_count, framework: @framework, drawn: @drawn }
   after.draw(strand)
   after
