@@ -1,6 +1,6 @@
 // The coach says what moves would lead to, by playing them on copies of the game.
 import ./dots { Strand }
-import ./game { Cook, Game, Turn }
+import ./game { Cook, Game, Turn, played }
 import ./search
 
 // What a move would claim, and the most that the other cook could claim on the next turn.
@@ -8,12 +8,38 @@ pub data Forecast { strand: Strand, claims: Int, risk: Int }
 
 pub fn Forecast.net(self) -> Int { @claims - @risk }
 
+// What the cook to move would add to their score by this move.
+spec fn points(game: Game, strand: Strand) -> Int {
+  played(game, strand).score(game.to_move) - game.score(game.to_move)
+}
+
+// No move would score more than this, and unless it's 0, some move would score it.
+spec fn is_most_points(game: Game, most: Int) -> Bool {
+  most >= 0
+    and every strand: Strand {
+      if game.refusal(strand) is none { points(game, strand) <= most }
+    }
+    and (most == 0 or any strand: Strand {
+      game.refusal(strand) is none and points(game, strand) == most
+    })
+}
+
+spec fn Forecast.is_true(self, game: Game) -> Bool {
+  @claims == points(game, @strand) and is_most_points(played(game, @strand), @risk)
+}
+
 // One for each strand that may be drawn, in alphabetical order.
 pub fn forecasts(game: Game) -> List<Forecast> {
+  claim result.map(each => each.strand) == game.legal_moves()
+  claim every each in result { each.is_true(game) }
+
   game.legal_moves().map(strand => forecast(game, strand))
 }
 
 fn forecast(game: Game, strand: Strand) -> Forecast {
+  require game.refusal(strand) is none
+  claim result.strand == strand and result.is_true(game)
+
   Preview { turn, reply } = preview(game, strand)
   risk = if reply is :strongest(next) { next.claimed.size } else { 0 }
   Forecast { strand, claims: turn.claimed.size, risk }
@@ -26,6 +52,12 @@ pub type Reply = strongest(Turn) | nothing_to_claim | game_over
 
 pub fn preview(game: Game, strand: Strand) -> Preview {
   require game.refusal(strand) is none
+  claim is_turn(game, result.turn) and result.turn.strand == strand
+  claim (result.reply is :game_over) == played(game, strand).is_over()
+  claim match result.reply {
+    :strongest(next) => is_strongest(played(game, strand), next)
+    :nothing_to_claim | :game_over => is_most_points(played(game, strand), 0)
+  }
 
   (turn, after) = suppose(game, strand)
   reply: Reply = match strongest_turn(after) {
@@ -36,11 +68,45 @@ pub fn preview(game: Game, strand: Strand) -> Preview {
   Preview { turn, reply }
 }
 
-// The turn that claims most, and the first alphabetically of those. It's none if nothing can be
-// claimed.
+// The referee would accept the turn's strand, and report just this.
+spec fn is_turn(game: Game, turn: Turn) -> Bool {
+  var after = copy game
+  real = after.play(turn.strand) catch _ { return false }
+  real == turn
+}
+
+// The turn claims something, no other claims more, and it's the first alphabetically of its equals.
+spec fn is_strongest(game: Game, turn: Turn) -> Bool {
+  is_turn(game, turn)
+    and turn.claimed.size == points(game, turn.strand)
+    and turn.claimed.size > 0
+    and every other: Strand {
+      if game.refusal(other) is none {
+        points(game, other) + Int(other.precedes(turn.strand)) <= turn.claimed.size
+      }
+    }
+}
+
+// Returns none if nothing can be claimed.
 fn strongest_turn(game: Game) -> Turn? {
+  claim if result is some(turn) { is_strongest(game, turn) } else { is_most_points(game, 0) }
+
   var strongest: Turn? = none, most = 0
-  for strand in game.legal_moves() {
+  moves = game.legal_moves()
+  for at, strand in moves {
+    invariant every done in moves[..at] { points(game, done) <= most }
+    invariant if strongest is some(best) {
+      is_turn(game, best)
+        and moves[..at].has(best.strand)
+        and most > 0
+        and most == best.claimed.size == points(game, best.strand)
+        and every done in moves[..at] {
+          if done.precedes(best.strand) { points(game, done) < most }
+        }
+    } else {
+      most == 0
+    }
+
     (turn, _) = suppose(game, strand)
     if turn.claimed.size > most {
       most = turn.claimed.size
@@ -137,6 +203,10 @@ pub fn review(game: Game) -> List<Misstep> {
 
 // The turn that a legal move would be, and the game after it.
 fn suppose(game: Game, strand: Strand) -> (Turn, Game) {
+  claim result.0.strand == strand and is_turn(game, result.0)
+  claim result.0.claimed.size == points(game, strand)
+  claim identical(result.1, played(game, strand))
+
   var after = copy game
   turn = after.play(strand) catch _ { panic("the referee allowed this move") }
   (turn, after)

@@ -109,11 +109,37 @@ pub Strand is Shown {
   fn text(self) -> Text { "{letter(@low)}{letter(@high)}" }
 }
 
+pub spec fn Strand.precedes(self, other: Strand) -> Bool {
+  @low < other.low or (@low == other.low and @high < other.high)
+}
+
+// This also rules out a strand that's listed twice.
+pub spec fn is_alphabetical(strands: [Strand]) -> Bool {
+  every later in 0..strands.size {
+    every earlier in 0..later { strands[earlier].precedes(strands[later]) }
+  }
+}
+
 // Every strand that fits on a sheet of this many dots, in alphabetical order.
 pub fn all_strands(dot_count: DotCount) -> List<Strand> {
+  claim every strand: Strand { result.has(strand) == (strand.high < dot_count) }
+  claim is_alphabetical(result)
+
   var strands = List<Strand>()
   for low in 0..dot_count {
-    for high in low + 1..dot_count { strands.push(Strand { low, high }) }
+    invariant every strand: Strand {
+      strands.has(strand) == (strand.high < dot_count and strand.low < low)
+    }
+
+    for high in low + 1..dot_count {
+      invariant every strand: Strand {
+        strands.has(strand)
+          == (strand.high < dot_count
+            and (strand.low < low or (strand.low == low and strand.high < high)))
+      }
+
+      strands.push(Strand { low, high })
+    }
   }
 
   strands

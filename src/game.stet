@@ -1,5 +1,5 @@
 // The rules of the duel: whose turn it is, which strands may be drawn, and who claims them.
-import ./dots { DotCount, DotSet, Strand, all_strands, sheet }
+import ./dots { DotCount, DotSet, Strand, all_strands, is_alphabetical, sheet }
 import ./laman { is_rigid }
 import ./lattice { Effect, Lattice }
 
@@ -95,6 +95,9 @@ pub fn Game.refusal(self, strand: Strand) -> Refusal? {
 
 // These are in alphabetical order.
 pub fn Game.legal_moves(self) -> List<Strand> {
+  claim every strand: Strand { result.has(strand) == (@refusal(strand) is none) }
+  claim is_alphabetical(result)
+
   all_strands(@dot_count).filter(strand => @refusal(strand) is none)
 }
 
@@ -167,6 +170,13 @@ pub fn Game.play(edit self, strand: Strand) -> Turn {
 
   @to_move = cook.rival()
   Turn { cook, strand, effect, claimed }
+}
+
+// The game as the referee would leave it after this move.
+pub spec fn played(game: Game, strand: Strand) -> Game {
+  var after = copy game
+  _ = after.play(strand) catch _ { return game }
+  after
 }
 
 spec fn Game.is_claimed(self, strand: Strand) -> Bool {

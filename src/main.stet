@@ -46,6 +46,9 @@ fn Session.think(edit self, turns: Int) -> Strand { search.choose(@game, turns, 
 
 // Asks until the cook names a strand that may be drawn.
 fn Session.ask(edit self) -> Strand? {
+  // Asking the coach changes neither the game nor what a seeded computer goes on to choose.
+  claim identical(@game, old @game) and identical(@rng, old @rng)
+
   loop {
     Console.print(report.prompt(@game))
     line = try @input.read_line()

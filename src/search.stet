@@ -1,7 +1,7 @@
 // Chooses a move for the computer, by an alpha-beta search that plays by the referee's own rules.
 import random { Rng }
 import ./dots { DotSet, Strand, all_strands, max_dots }
-import ./game { Game }
+import ./game { Game, played }
 
 // A strand, and the net number of strands that it wins over the turns that were searched.
 data Choice { strand: Strand, gain: Int }
@@ -94,13 +94,6 @@ fn Search.try_moves(edit self, game: Game) -> List<Trial> {
   @trials_left -= trials.size
   trials.sort_by_int(trial => -trial.claims)
   trials
-}
-
-// The game as the referee would leave it after this move.
-spec fn played(game: Game, strand: Strand) -> Game {
-  var after = copy game
-  _ = after.play(strand) catch _ { return game }
-  after
 }
 
 // Moves of one kind lead to the same game, but for the dots' names. All the strands inside a piece
