@@ -126,6 +126,9 @@ pub fn horizon(game: Game) -> Horizon {
 
 // The mover's final lead with best play, or on a large sheet, the move's claim minus its risk.
 fn worth(game: Game, strand: Strand) -> Int {
+  require game.refusal(strand) is none
+  claim if game.dot_count > 7 { is_net(game, strand, result) }
+
   match horizon(game) {
     :whole_game => {
       (turn, after) = suppose(game, strand)
@@ -135,16 +138,41 @@ fn worth(game: Game, strand: Strand) -> Int {
   }
 }
 
+spec fn is_net(game: Game, strand: Strand, net: Int) -> Bool {
+  is_most_points(played(game, strand), points(game, strand) - net)
+}
+
+// The move scores no more than the limit, or some reply brings it down to that.
+spec fn is_held_to(game: Game, strand: Strand, limit: Int) -> Bool {
+  after = played(game, strand)
+  points(game, strand) <= limit or any reply: Strand {
+    after.refusal(reply) is none and points(game, strand) - points(after, reply) <= limit
+  }
+}
+
 pub data Hint { strand: Strand, worth: Int }
 
 // The move of highest worth, and the first alphabetically of those.
 pub fn hint(game: Game) -> Hint {
   require not game.is_over()
+  claim game.refusal(result.strand) is none
+  claim if game.dot_count > 7 {
+    is_net(game, result.strand, result.worth) and every other: Strand {
+      if game.refusal(other) is none { is_no_better(game, other, result) }
+    }
+  }
 
   moves = game.legal_moves()
   var best = Hint { strand: moves[0], worth: worth(game, moves[0]) }
   var replies = copy moves
-  for strand in moves[1..] {
+  for at in 1..moves.size {
+    invariant moves[..at].has(best.strand)
+    invariant if game.dot_count > 7 { is_net(game, best.strand, best.worth) }
+    invariant if game.dot_count > 7 {
+      every done in 0..at { is_no_better(game, moves[done], best) }
+    }
+
+    strand = moves[at]
     if horizon(game) is :two_turns and nets_at_most(game, strand, best.worth, edit replies) {
       continue
     }
@@ -156,10 +184,17 @@ pub fn hint(game: Game) -> Hint {
   best
 }
 
+// The move nets no more than the hint's, and less if it's earlier in the alphabet.
+spec fn is_no_better(game: Game, strand: Strand, best: Hint) -> Bool {
+  is_held_to(game, strand, best.worth - Int(strand.precedes(best.strand)))
+}
+
 // Whether a move's claim minus its risk is no more than the limit. One strong reply settles that,
 // and it tends to answer the next move too, so it goes to the front of `replies`. Trying every
 // reply to every move would hold up a review on 26 dots for seven seconds.
 fn nets_at_most(game: Game, strand: Strand, limit: Int, edit replies: List<Strand>) -> Bool {
+  claim if result { is_held_to(game, strand, limit) }
+
   (turn, after) = suppose(game, strand)
   excess = turn.claimed.size - limit
   if excess <= 0 { return true }
