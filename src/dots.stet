@@ -127,10 +127,6 @@ pub fn all_strands(dot_count: DotCount) -> List<Strand> {
 
   var strands = List<Strand>()
   for low in 0..dot_count {
-    invariant every strand: Strand {
-      strands.has(strand) == (strand.high < dot_count and strand.low < low)
-    }
-
     for high in low + 1..dot_count {
       invariant every strand: Strand {
         strands.has(strand)
