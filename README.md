@@ -9,6 +9,7 @@ A strand-drawing duel for the terminal. Two pastry cooks, Amber and Cocoa, take 
     tmp/main --dots 5 --cocoa human      # two people
     tmp/main --dots 10 --cocoa master    # a harder game
     tmp/main --amber master --seed 1     # watch two computers
+    tmp/main --review                    # see your mistakes when the game ends
 
 Type two letters, such as `a c`, to draw a strand. You can also type `board`, `help` or `quit`. Here's the second of those games after `ab`, `bc`, `cd`, `ad`, `de` and `ac`:
 
@@ -33,6 +34,24 @@ Cocoa draws AC, and ABCD sets hard! That claims 5 strands: AB AC AD BC CD.
 
 A sheet has 3 to 26 dots, though past a dozen the picture gets crowded, a strand can run through another dot's letter, and the lists are the better guide. Either cook can be a `human`, an `apprentice` who grabs the most strands, a `chef` who also weighs your reply, or a `master` who thinks for about a second, or up to three on the largest sheets. On 7 dots, Amber can force a win.
 
+## The coach
+
+You can ask the coach at any prompt, and it's still your turn afterward. `moves` lists what each move claims and gives away, `try AC` shows a move and the reply that claims most, and `hint` suggests a move. Here they are on 5 dots, after `ab`, `cd` and `bc`:
+
+```
+What Cocoa would claim (+), and the most that Amber could claim next (-):
+  +3 -2       AC BD
+  +0 -3       AE BE CE DE
+  +0 -5       AD
+
+Suppose Cocoa draws AD. Nothing stiffens.
+Suppose Amber draws AC, and ABCD sets hard! That claims 5 strands: AB AC AD BC CD.
+
+Hint: AC. With best play, Cocoa wins by 3.
+```
+
+On up to 7 dots a hint is perfect play. On more, it looks only two turns ahead. With `--review`, the game ends with a list of the moves, by either cook, that were worth less than the hint's. The slowest reviews that are known take a second or so.
+
 ## What's proved
 
 These hold for every call that returns. Here "rigid" means Laman's condition, which src/laman.stet states from the strands alone: a group of k dots is rigid if 2k - 3 of the strands inside it can be chosen so that no j dots, from two up, have more than 2j - 3 among them.
@@ -46,22 +65,28 @@ These hold for every call that returns. Here "rigid" means Laman's condition, wh
 - The game is over exactly when the whole sheet is rigid. Until then, there's always a strand left to draw.
 - A score is one point for each claimed strand, and the final scores add up to the number of strands drawn. The higher one wins, and equal ones tie.
 - The computer only chooses legal moves, and what it counts for each move that it tries is what that move would score.
+- Asking the coach leaves the game, and the random numbers that the computer draws on, as they were.
+- `moves` has each legal move once. The move would score just its claim. No reply would score more than its risk, and unless that's 0, some reply would score that much.
+- `try` gives the turn that the move would be, and the first alphabetically of the replies that score most. It says that there's nothing to claim, or that the game would end, only when that's so.
+- A hint is a legal move. On more than 7 dots, it's the first alphabetically of those with the highest claim minus risk. That it's perfect on smaller sheets is only tested.
 
-The proofs stop at the game's state. They don't cover the text that's read or printed, or the loop in `main` that asks each player in turn.
+The proofs stop at the game's state and the coach's findings. They don't cover the text that's read or printed, or the loop in `main` that asks each player in turn.
 
 ## What's only tested
 
 - That Laman's condition matches real rigidity, which is his theorem. The pieces are compared with linear algebra for all 32,768 webs on six dots, and for random ones on up to 26.
 - What's printed. In random two-person games on 3 to 26 dots, every announcement, list, refusal and verdict is compared with a plain referee that uses that algebra. The picture and the wrapping of long lists are tested on examples.
 - How well the computer plays: its search against one that skips nothing, how far ahead each strength looks, that a master wins as Amber on 7 dots against each of the computers, and that its search is never more than seven times as slow as in the opening.
+- That hints on up to 7 dots are perfect, so that following them ends at least as well as the first one said. In every position, counting as one those that differ only in the dots' names or in who has the claimed strands, each move's worth is compared with a plain solver that uses the algebra. Hints are also followed against every line of play.
+- The review, and the coach's wording. In random games on 3 to 9 dots, every answer and the review are compared with the plain referee's. The slowest known reviews are timed.
 - Reading commands and options, quitting, and the exit codes, including 1 for input that can't be read.
 - Color on 16-color, 256-color and true-color terminals, and none in a pipe, on a dumb terminal or with NO_COLOR.
 - That nothing crashes or hangs.
 
 ## What's checked at run time
 
-The program stops with a panic, and doesn't play on, if the pebble game moves a pebble that isn't there, the computer is asked to move in a finished game, or an index or a sum is out of range. No input is known to cause that.
+The program stops with a panic, and doesn't play on, if the pebble game moves a pebble that isn't there, the computer is asked to move in a finished game, the coach is asked to judge a finished game or an illegal move, or an index or a sum is out of range. No input is known to cause that.
 
 ## The code
 
-In src/, `pebbles` judges rigidity, `lattice` keeps the pieces, `game` has the rules and `search` is the computer cook. `command` reads a line, `report`, `picture` and `canvas` make the output, and `main` runs the game. `laman` and proofs/ are only for the claims. NOTES.md has the choices that the spec left open.
+In src/, `pebbles` judges rigidity, `lattice` keeps the pieces, `game` has the rules, `search` is the computer cook and `coach` gives the advice. `command` reads a line, `report`, `picture` and `canvas` make the output, and `main` runs the game. `laman` and proofs/ are only for the claims. NOTES.md has the choices that the spec left open.
