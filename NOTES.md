@@ -1,7 +1,7 @@
 # Notes
 
 ## Open questions
-None.
+- **Should `undo` take back a move that claimed strands?** The ticket for `undo` makes no exception for one, but never mentions claims, and none of its cases takes one back. SPEC.md says that each strand is claimed at most once and that claims never change hands, which is rule 4 below. So for now that `undo` is refused. The cost is that a slip stands if it claimed something, or if the computer's reply did. To allow it, reword rule 4 and SPEC.md, and remove the `claimed` refusal from `Duel.undo`.
 
 ## Rules that must always hold
 1. A group is called rigid exactly when its connections would hold it rigid with the dots in general position.
@@ -13,9 +13,11 @@ None.
 7. Asking the coach never changes the game, not even the moves that a seeded computer goes on to choose.
 8. A move claims just what the coach said, and no reply claims more than its risk.
 9. On up to 7 dots, if I follow every hint, I finish at least as well as the first one said, whatever the other cook does.
+10. After a take-back, the game goes on just as if those strands had never been drawn, down to the moves that the computer chooses.
+11. An `undo` that takes nothing back changes nothing.
 
 ## Other rules
-- Amber moves first. Nobody may pass or take back a move, and a claim earns no extra turn.
+- Amber moves first. Nobody may pass, and a claim earns no extra turn.
 - Each claimed strand is worth one point, including the one that did the stiffening. Equal scores are a tie.
 - A strand that's drawn inside a rigid piece lies unclaimed until that piece grows, and is then claimed like any other.
 - Strands may cross, and a crossing isn't a joint.
@@ -24,6 +26,15 @@ None.
 - The lists under the picture wrap at 80 columns. A turn's announcement is always one line, however many strands it names.
 - Quitting, or the end of the input, prints the score with no winner and exits with 0. A bad option exits with 2, and input that can't be read with 1.
 - On a color terminal, Amber's strands are yellow and Cocoa's magenta. There's no color in a pipe, or if NO_COLOR is set. As is the custom, an empty NO_COLOR counts as unset.
+
+### Taking back
+- `undo`, in either case, takes back the last strand that a person drew, and the computer's reply if there was one. That person is prompted again. Typing it again goes further back. `undo` followed by anything but blanks is a mistyped line.
+- It prints `Cocoa takes back DE.` for each strand, newest first, and then shows the sheet as `board` does.
+- If no strand on the sheet was drawn by a person, it prints `There's no move to take back.`, so the computer's opening move stays.
+- If any of the strands that it would take back has been claimed, it takes back none of them, and prints `That would take back a claim, and claims are for good.` So it never goes back past the latest claim.
+- A refused `undo` doesn't show the sheet, and the same cook is prompted again.
+- A strand that was taken back may be drawn again, by either cook. `--review` leaves it out, and doesn't count it as a turn.
+- The computer answers the same move in the same way as before, with or without a seed.
 
 ### The coach
 - A move's *claim* is how many strands it would claim. Its *risk* is the most that the other cook could claim on the next turn, or 0 if the game would be over.
