@@ -1,15 +1,14 @@
 // The command: it reads the cooks' lines, and prints the referee's.
 import cli
 import io
-import random { Rng }
+import random
 import terminal
 import ./coach
 import ./command
 import ./dots { DotCount, Strand }
-import ./game { Game, Turn }
+import ./duel { Duel }
 import ./picture
 import ./report
-import ./search
 
 type Player = human | apprentice | chef | master
 
@@ -26,31 +25,32 @@ data Options {
 
 Options is cli.Cli { dots as "-n --dots", amber as "--amber", cocoa as "--cocoa" }
 
-type Session { game: Game, input: io.Reader, rng: Rng, in_color: Bool }
+type Session { duel: Duel, input: io.Reader, in_color: Bool }
+
+type Action = draw(Strand) | think(turns: Int)
 
 // Returns none if a person quits, or the input ends.
-fn Session.next_strand(edit self, player: Player) -> Strand? {
+fn Session.next_action(edit self, player: Player) -> Action? {
   // Nothing that's typed changes the game, until it's a strand that the referee will accept.
-  claim identical(@game, old @game)
-  claim if succeeds and result is some(strand) { @game.refusal(strand) is none }
+  claim identical(@duel, old @duel)
+  claim if succeeds and result is some(:draw(strand)) { @duel.game.refusal(strand) is none }
 
   match player {
     :human => @ask()
-    :apprentice => @think(turns: 1)
-    :chef => @think(turns: 2)
-    :master => @think(turns: whole_game)
+    :apprentice => :think(turns: 1)
+    :chef => :think(turns: 2)
+    :master => :think(turns: whole_game)
   }
 }
 
-fn Session.think(edit self, turns: Int) -> Strand { search.choose(@game, turns, edit @rng) }
-
 // Asks until the cook names a strand that may be drawn.
-fn Session.ask(edit self) -> Strand? {
+fn Session.ask(edit self) -> Action? {
   // Asking the coach changes neither the game nor what a seeded computer goes on to choose.
-  claim identical(@game, old @game) and identical(@rng, old @rng)
+  claim identical(@duel, old @duel)
 
+  game = @duel.game
   loop {
-    Console.print(report.prompt(@game))
+    Console.print(report.prompt(game))
     line = try @input.read_line()
     typed = command.parse(line) catch mistake {
       Console.print(report.mistake(mistake))
@@ -59,15 +59,15 @@ fn Session.ask(edit self) -> Strand? {
 
     match typed {
       :draw(strand) => {
-        reason = @game.refusal(strand) else return strand
-        Console.print(report.refusal(@game, strand, reason))
+        reason = game.refusal(strand) else return :draw(strand)
+        Console.print(report.refusal(game, strand, reason))
       }
-      :moves => Console.print(report.moves(@game.to_move, coach.forecasts(@game)))
-      :preview(strand) => Console.print(match @game.refusal(strand) {
-        some(reason) => report.refusal(@game, strand, reason)
-        none => report.preview(coach.preview(@game, strand))
+      :moves => Console.print(report.moves(game.to_move, coach.forecasts(game)))
+      :preview(strand) => Console.print(match game.refusal(strand) {
+        some(reason) => report.refusal(game, strand, reason)
+        none => report.preview(coach.preview(game, strand))
       })
-      :hint => Console.print(report.hint(@game, coach.hint(@game)))
+      :hint => Console.print(report.hint(game, coach.hint(game)))
       :board => @show_board()
       :help => Console.print("\n{report.help}\n")
       :quit => return none
@@ -76,14 +76,14 @@ fn Session.ask(edit self) -> Strand? {
 }
 
 fn Session.show_board(self) {
-  Console.print("\n{picture.draw(@game, @in_color)}\n\n{report.position(@game, @in_color)}\n")
+  game = @duel.game
+  Console.print("\n{picture.draw(game, @in_color)}\n\n{report.position(game, @in_color)}\n")
 }
 
 fn run(options: Options) {
   var session = Session {
-    game: Game(options.dots),
+    duel: Duel(options.dots, random.new(options.seed else Random.bytes(8).load_le64(0))),
     input: io.stdin(),
-    rng: random.new(options.seed else Random.bytes(8).load_le64(0)),
     in_color: terminal.palette(:output) is :ansi16 | :ansi256 | :true_color,
   }
 
@@ -92,16 +92,20 @@ fn run(options: Options) {
   )
   Console.print("\n{report.help}")
   session.show_board()
-  while not session.game.is_over() {
-    player = if session.game.to_move is :amber { options.amber } else { options.cocoa }
-    strand = session.next_strand(player) else break
-    Console.print(report.turn(session.game.play(strand)))
+  while not session.duel.game.is_over() {
+    player = if session.duel.game.to_move is :amber { options.amber } else { options.cocoa }
+    action = session.next_action(player) else break
+    Console.print(match action {
+      :draw(strand) => report.turn(session.duel.draw(strand))
+      :think(turns) => report.turn(session.duel.think(turns))
+    })
+
     session.show_board()
   }
 
-  Console.print(report.ending(session.game))
+  Console.print(report.ending(session.duel.game))
   if options.review {
-    Console.print("\n{report.review(session.game, coach.review(session.game))}")
+    Console.print("\n{report.review(session.duel.game, coach.review(session.duel.game))}")
   }
 }
 

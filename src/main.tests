@@ -1,7 +1,9 @@
 // These tests run the real main on a simulated machine.
 import server/scenarios { becomes_true, run_command, start_command }
+import ./game { Game }
 import ./helpers { shuffled_strands }
 import ./referee { Referee, Solved, name_of }
+import ./search
 
 fn with_program(scene: fn()) { scenarios.run(main, autostart: false, scene) }
 
