@@ -1,7 +1,7 @@
 // What a cook can type.
 import ./dots { Dot, Strand }
 
-pub type Command = draw(Strand) | moves | preview(Strand) | hint | board | help | quit
+pub type Command = draw(Strand) | moves | preview(Strand) | hint | undo | board | help | quit
 
 pub type Mistake = unknown | same_dot
 
@@ -11,6 +11,7 @@ pub fn parse(line: [u8]) -> Command {
   match line.trim().lower_ascii() {
     "moves" => :moves
     "hint" => :hint
+    "undo" => :undo
     "board" | "" => :board
     "help" | "?" => :help
     "quit" | "exit" => :quit

@@ -18,6 +18,11 @@ expect parse("") == :board
 expect parse(" Moves ") == :moves
 expect parse("HINT") == :hint
 
+test "undo stands alone on its line" {
+  expect parse(each("undo", "UNDO", " Undo \t")) == :undo
+  expect parse(each("undo 2", "undo bc", "undo-", "undo,", "un do", "try undo")) fails :unknown
+}
+
 test "what follows try and a space is read as a move is" {
   expect parse(each("try AC", "TRY ca", " Try  c - A\t", "try a,c"))
     == :preview(Strand { low: 0, high: 2 })

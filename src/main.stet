@@ -27,11 +27,11 @@ Options is cli.Cli { dots as "-n --dots", amber as "--amber", cocoa as "--cocoa"
 
 type Session { duel: Duel, input: io.Reader, in_color: Bool }
 
-type Action = draw(Strand) | think(turns: Int)
+type Action = draw(Strand) | think(turns: Int) | undo
 
 // Returns none if a person quits, or the input ends.
 fn Session.next_action(edit self, player: Player) -> Action? {
-  // Nothing that's typed changes the game, until it's a strand that the referee will accept.
+  // Nothing that's typed changes the game, until it's undo or a strand that the referee accepts.
   claim identical(@duel, old @duel)
   claim if succeeds and result is some(:draw(strand)) { @duel.game.refusal(strand) is none }
 
@@ -43,7 +43,7 @@ fn Session.next_action(edit self, player: Player) -> Action? {
   }
 }
 
-// Asks until the cook names a strand that may be drawn.
+// Asks until the cook names a strand that may be drawn, or types undo.
 fn Session.ask(edit self) -> Action? {
   // Asking the coach changes neither the game nor what a seeded computer goes on to choose.
   claim identical(@duel, old @duel)
@@ -68,6 +68,7 @@ fn Session.ask(edit self) -> Action? {
         none => report.preview(coach.preview(game, strand))
       })
       :hint => Console.print(report.hint(game, coach.hint(game)))
+      :undo => return :undo
       :board => @show_board()
       :help => Console.print("\n{report.help}\n")
       :quit => return none
@@ -98,6 +99,14 @@ fn run(options: Options) {
     Console.print(match action {
       :draw(strand) => report.turn(session.duel.draw(strand))
       :think(turns) => report.turn(session.duel.think(turns))
+      :undo => {
+        undone = session.duel.undo() catch reason {
+          Console.print(report.undo_refusal(reason))
+          continue
+        }
+
+        report.take_back(undone)
+      }
     })
 
     session.show_board()

@@ -55,6 +55,7 @@ test "a line that draws nothing leaves the turn with the same cook" with scenari
     ("a z", "There's no dot Z among these 7."),
     ("c c", "A strand needs two different dots."),
     ("fudge", "Type two dots, such as A C, or type help."),
+    ("undo 2", "Type two dots, such as A C, or type help."),
     ("help", "leave the game\n"),
     ("?", "leave the game\n"),
     ("board", "Bare dots   C D E F G\n"),
@@ -274,13 +275,14 @@ test "hint names the best move, and on a small sheet, who'd win" with scenarios 
   })
 }
 
-test "the help lists the coach's commands" with scenarios {
+test "the help lists the coach's commands, and undo" with scenarios {
   with_program(() => {
     expect last_answer("", "help").contains("""
         A C     join dots A and C (ac and a-c work too)
         moves   list what each move claims and gives away
         try AC  see what a move would do, without making it
         hint    suggest a move
+        undo    take back the last move
         board   show the sheet again
       """)
   })
@@ -423,5 +425,145 @@ test "the coach's answers have no color, even on a color terminal" with scenario
     (sheets, some(answers)) = shown.cut_text("What Amber") else panic("moves was answered")
     expect sheets.contains("\u{1b}") and not answers.contains("\u{1b}")
     expect answers.contains("Hint: ") and answers.contains("Turn 2: ")
+  })
+}
+
+const no_move = "There's no move to take back."
+const for_good = "That would take back a claim, and claims are for good."
+
+// Each strand that's drawn or taken back, and each refusal of undo, in order.
+fn story(arguments: Str, typed: Str) -> List<Text> {
+  spoken_lines(transcript(arguments, typed.replace(" ", "\n")))
+    .filter(line => line.contains(" draws ") or line.contains(" back"))
+    .map(line => "{line.trim_suffix(" Nothing stiffens.")}")
+}
+
+test "between two people, undo takes back one strand, which either may draw again" with scenarios {
+  with_program(() => {
+    expect story("--dots 5 --cocoa human", "undo ab ad undo cd UNDO Undo undo ad ab quit") == [
+      no_move,
+      "Amber draws AB.",
+      "Cocoa draws AD.",
+      "Cocoa takes back AD.",
+      "Cocoa draws CD.",
+      "Cocoa takes back CD.",
+      "Amber takes back AB.",
+      no_move,
+      "Amber draws AD.",
+      "Cocoa draws AB.",
+    ]
+  })
+}
+
+test "undo takes back the computer's reply too, and the same move gets it again" with scenarios {
+  first: List<Text> = ["Amber draws AB.", "Cocoa draws EI."]
+  first_back: List<Text> = ["Cocoa takes back EI.", "Amber takes back AB."]
+  second: List<Text> = ["Amber draws CD.", "Cocoa draws GH."]
+  second_back: List<Text> = ["Cocoa takes back GH.", "Amber takes back CD."]
+  other: List<Text> = ["Amber draws EI.", "Cocoa draws FH."]
+  other_back: List<Text> = ["Cocoa takes back FH.", "Amber takes back EI."]
+  with_program(() => {
+    expect story("--dots 9 --seed 3", "undo ab undo ab cd undo undo undo ei undo ab cd quit")
+      == [no_move]
+        + first
+        + first_back
+        + first
+        + second
+        + second_back
+        + first_back
+        + [no_move]
+        + other
+        + other_back
+        + first
+        + second
+  })
+}
+
+test "the computer repeats its reply without a seed too" with scenarios {
+  with_program(() => {
+    replies = story("--dots 26", "ab undo ".repeat(5)).filter(line => line.contains("Cocoa draws"))
+    expect replies == List.filled(5, replies[0])
+  })
+}
+
+test "the computer's opening move stays" with scenarios {
+  with_program(() => {
+    expect story("--amber chef --seed 3 --cocoa human", "undo ab undo undo cd quit") == [
+      "Amber draws FG.",
+      no_move,
+      "Cocoa draws AB.",
+      "Amber draws CD.",
+      "Amber takes back CD.",
+      "Cocoa takes back AB.",
+      no_move,
+      "Cocoa draws CD.",
+      "Amber draws AE.",
+    ]
+  })
+}
+
+test "undo passes over lines that aren't moves, and shows the sheet as board does" with scenarios {
+  input = "ab\nbc\nab\ncz\nhint\nundo 2\nundo bc\ntry undo\nundo"
+  with_program(() => {
+    expect last_answer("--dots 6", input)
+      == "Cocoa takes back BC.\n" + last_answer("--dots 6", "ab\nboard")
+    for question in ["moves", "try bc"] {
+      expect last_answer("--dots 6", "{input}\n{question}")
+        == last_answer("--dots 6", "ab\n{question}")
+    }
+  })
+}
+
+test "un and do are still strands" with scenarios {
+  with_program(() => {
+    expect story("--dots 26 --cocoa human", "un do undo od undo undo") == [
+      "Amber draws NU.",
+      "Cocoa draws DO.",
+      "Cocoa takes back DO.",
+      "Cocoa draws DO.",
+      "Cocoa takes back DO.",
+      "Amber takes back NU.",
+    ]
+  })
+}
+
+test "a refused undo prints one line, and the same cook is prompted again" with scenarios {
+  (arguments, moves, answer, cook) = each(
+    ("--cocoa human", "", no_move, "Amber"),
+    ("--amber chef --cocoa human", "", no_move, "Cocoa"),
+    ("--cocoa human", "ab bc ac ", for_good, "Cocoa"),
+    ("--cocoa human", "ab bc ac de undo ", for_good, "Cocoa"),
+
+    // In the first of these, only the computer's reply claims. In the second, only the person does.
+    ("--dots 9 --seed 3", "ab be ", for_good, "Amber"),
+    ("--dots 8 --cocoa apprentice --seed 3", "ab ac ", for_good, "Amber"),
+  )
+
+  prompt = "{cook}, join two dots from A to "
+  with_program(() => {
+    lines = transcript(arguments, "{moves}undo".replace(" ", "\n")).lines().map(line => "{line}")
+    [before, said, after, _] = lines.last_items(4) else panic("there are more lines than that")
+    expect said == answer and before == after and after.starts_with(prompt)
+  })
+}
+
+test "a review leaves out the strands that were taken back" with scenarios {
+  with_program(() => {
+    expect review_of("--dots 5 --cocoa human", "ab bc ac ad bd cd undo ae undo cd ae be").lines()
+      == [
+        "",
+        "Review, against best play:",
+        "  Turn 2: Cocoa drew BC, but CD was better by 4.",
+        "  Turn 4: Cocoa drew AD, but DE was better by 2.",
+        "  Turn 5: Amber drew BD, but BE was better by 1.",
+      ]
+    expect review_of("--dots 6 --cocoa human", "ab bc undo cd ef undo hint quit")
+      == "\nReview, against best play:\n  No mistakes.\n"
+  })
+}
+
+test "a game ends as soon as the sheet is rigid, so it's too late for undo" with scenarios {
+  with_program(() => {
+    expect transcript("--dots 3 --cocoa human", "ab\nbc\nac\nundo\n").ends_with("Amber wins!\n")
   })
 }

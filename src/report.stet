@@ -3,6 +3,7 @@ import unicode/wrapping
 import ./coach { Forecast, Hint, Misstep, Preview }
 import ./command { Mistake }
 import ./dots { DotSet, Strand, letter }
+import ./duel { Move, UndoRefusal }
 import ./game { Cook, Game, Refusal, Turn }
 import ./picture
 
@@ -21,6 +22,7 @@ pub const help = """
     moves   list what each move claims and gives away
     try AC  see what a move would do, without making it
     hint    suggest a move
+    undo    take back the last move
     board   show the sheet again
     help    show these rules
     quit    leave the game
@@ -105,6 +107,15 @@ pub fn refusal(game: Game, strand: Strand, reason: Refusal) -> Text {
 pub table mistake(kind: Mistake) -> Str {
   :unknown  => "Type two dots, such as A C, or type help."
   :same_dot => "A strand needs two different dots."
+}
+
+pub fn take_back(undone: [Move]) -> Text {
+  undone.map(each => "{each.cook.title} takes back {each.strand}.").join("\n")
+}
+
+pub table undo_refusal(reason: UndoRefusal) -> Str {
+  :no_move => "There's no move to take back."
+  :claimed => "That would take back a claim, and claims are for good."
 }
 
 pub fn ending(game: Game) -> Text {
