@@ -567,3 +567,63 @@ test "a game ends as soon as the sheet is rigid, so it's too late for undo" with
     expect transcript("--dots 3 --cocoa human", "ab\nbc\nac\nundo\n").ends_with("Amber wins!\n")
   })
 }
+
+test "every word of a game with take-backs is what a plain referee would say" (
+  dot_count: CoachedSheet,
+  seed: Int,
+) with scenarios {
+  var referee = Referee(dot_count), rng = random.new(seed), input = ""
+  while not referee.is_done() {
+    if rng.below(3) == 0 {
+      input.add("undo\n")
+      referee.hear_undo()
+    } else {
+      (one, other) = (rng.below(dot_count + 1), rng.below(dot_count + 1))
+      input.add("{name_of([one, other])}\n")
+      referee.hear(one, other)
+    }
+  }
+
+  with_program(() => {
+    expect spoken_lines(transcript("--dots {dot_count} --cocoa human", input)) == referee.said
+  })
+}
+
+// The announcements of the strands that weren't taken back.
+fn lasting_turns(told: [Text]) -> List<Text> {
+  var turns = List<Text>()
+  for line in told {
+    if line.contains(" draws ") { turns.push(line) }
+    if line.contains(" takes back ") {
+      newest = turns.pop() else panic("a strand was drawn")
+      expect newest.starts_with(line.replace("takes back", "draws").trim_suffix("."))
+      expect not newest.contains("sets hard")
+    }
+  }
+
+  turns
+}
+
+test "against the computer, a game goes on as if the strands taken back had never been drawn" (
+  dot_count: DotCount,
+  seed: u64,
+) with scenarios {
+  set_time_limit(120s)
+  (person, players) = each(
+    ("Amber", "--cocoa apprentice"),
+    ("Amber", "--cocoa chef"),
+    ("Cocoa", "--amber chef --cocoa human"),
+  )
+
+  var rng = random.new(seed), typed = ""
+  for strand in shuffled_strands(dot_count, Int(seed % 1000)).first_items(12) {
+    typed.add("{strand} " + "undo ".repeat(rng.below(5) / 2))
+  }
+
+  arguments = "--dots {dot_count} {players} --seed {seed}"
+  with_program(() => {
+    turns = lasting_turns(story(arguments, typed))
+    kept = turns.filter_map(turn => turn.strip_prefix("{person} draws ")?.first_bytes(2))
+    expect story(arguments, kept.join(" ")) == turns
+  })
+}

@@ -34,6 +34,27 @@ pub fn Referee.hear(edit self, one: Dot, other: Dot) {
   @show_position()
 }
 
+// Takes back the last strand by drawing the others again on a new sheet, unless that costs a point.
+pub fn Referee.hear_undo(edit self) {
+  if @drawn.is_empty() {
+    @said.push("There's no move to take back.")
+    return @prompt()
+  }
+
+  last = @drawn.size - 1
+  var earlier = Referee(@dot_count)
+  for held in @drawn[..last] { earlier.draw(held.strand) }
+  if cooks.any(cook => earlier.strands_of(cook) != @strands_of(cook)) {
+    @said.push("That would take back a claim, and claims are for good.")
+    return @prompt()
+  }
+
+  @said.push("{cooks[last % 2]} takes back {names_of([@drawn[last].strand])}.")
+  @drawn = earlier.drawn
+  @framework = earlier.framework
+  @show_position()
+}
+
 // The strand between two dots, or none after saying why it can't be drawn.
 fn Referee.accept(edit self, one: Dot, other: Dot) -> Strand? {
   if one == other { return @refuse("A strand needs two different dots.") }

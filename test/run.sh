@@ -20,6 +20,13 @@ test "$(grep -c '^Hint: ' out)" = 302
 grep -q '^That would end the game' out
 test "$(tail -n 1 out)" = '  Turn 277: Amber drew AY, but YZ was better by 23.'
 
+# It ends the same way, with the same review, if YZ is drawn and taken back before 300 of its moves.
+sed -n '/^The cage is/,$p' out > ending
+awk 'NR <= 300 { print "yz"; print "undo" } { print }' moves > slips
+"$PROGRAM" --dots 26 --cocoa human --review < slips > out
+test "$(grep -c ' takes back YZ' out)" = 300
+sed -n '/^The cage is/,$p' out | cmp - ending
+
 # The computer finishes a game on the largest sheet, and every strand ends up with one cook.
 "$PROGRAM" --dots 26 --amber chef --cocoa apprentice --seed 1 < /dev/null > out
 scores=$(sed -n 's/^The cage is rigid: Amber \([0-9]*\), Cocoa \([0-9]*\)\..*/\1 + \2/p' out)
