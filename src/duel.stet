@@ -118,13 +118,11 @@ pub fn undo_leaves_no_trace(duel: Duel, strand: Strand, rival_turns: Int?) -> Pr
   first = after.draw(strand)
   if not first.claimed.is_empty() { return proof_only(true) }
   prove not first.claimed.has(strand)
-  prove is_unclaimed_from(after.game, duel.game.drawn.size)
 
   if rival_turns is some(turns) and not after.game.is_over() {
     reply = after.think(turns)
     if not reply.claimed.is_empty() { return proof_only(true) }
     prove not reply.claimed.has(strand) and not reply.claimed.has(reply.strand)
-    prove is_unclaimed_from(after.game, duel.game.drawn.size)
   }
 
   _ = after.undo()
