@@ -11,7 +11,7 @@ A strand-drawing duel for the terminal. Two pastry cooks, Amber and Cocoa, take 
     tmp/main --amber master --seed 1     # watch two computers
     tmp/main --review                    # see your mistakes when the game ends
 
-Type two letters, such as `a c`, to draw a strand. You can also type `board`, `help` or `quit`. Here's the second of those games after `ab`, `bc`, `cd`, `ad`, `de` and `ac`:
+Type two letters, such as `a c`, to draw a strand. You can also type `undo`, `board`, `help` or `quit`. Here's the second of those games after `ab`, `bc`, `cd`, `ad`, `de` and `ac`:
 
 ```
 Cocoa draws AC, and ABCD sets hard! That claims 5 strands: AB AC AD BC CD.
@@ -33,6 +33,17 @@ Cocoa draws AC, and ABCD sets hard! That claims 5 strands: AB AC AD BC CD.
 ```
 
 A sheet has 3 to 26 dots, though past a dozen the picture gets crowded, a strand can run through another dot's letter, and the lists are the better guide. Either cook can be a `human`, an `apprentice` who grabs the most strands, a `chef` who also weighs your reply, or a `master` who thinks for about a second, or up to three on the largest sheets. On 7 dots, Amber can force a win.
+
+## Taking a move back
+
+`undo` takes back the last move, and you can type it again to go further back. Against the computer, it takes back the reply and your move before it:
+
+```
+Cocoa takes back DE.
+Amber takes back AB.
+```
+
+The game then goes on as if those strands had never been drawn, so the same move gets the same reply. The computer's opening move stays. Claims are for good, so `undo` is refused if your move or the reply claimed anything.
 
 ## The coach
 
@@ -59,7 +70,7 @@ These hold for every call that returns. Here "rigid" means Laman's condition, wh
 - The pieces are exactly the largest groups that the drawn strands hold rigid, whatever the order of play. The hinges are exactly the dots that they share.
 - A game starts with no strands, and the cooks alternate, Amber first. Until it's over, any new strand on the sheet is accepted, and no other.
 - A refused move or a mistyped line leaves the game as it was, and the reason for a refusal is true.
-- No strand is lost or drawn twice, and a claim never changes hands.
+- No strand is on the sheet twice, and a move never removes one. A claim is never lost and never changes hands, by a move or by `undo`.
 - A cook who stiffens a piece gets all its unclaimed strands, and no others. The turn's list of claims has just those strands, and its length is what the cook's score goes up by.
 - Drawing a strand inside a rigid piece scores nothing.
 - The game is over exactly when the whole sheet is rigid. Until then, there's always a strand left to draw.
@@ -69,6 +80,8 @@ These hold for every call that returns. Here "rigid" means Laman's condition, wh
 - `moves` has each legal move once. The move would score just its claim. No reply would score more than its risk, and unless that's 0, some reply would score that much.
 - `try` gives the turn that the move would be, and the first alphabetically of the replies that score most. It says that there's nothing to claim, or that the game would end, only when that's so.
 - A hint is a legal move. On more than 7 dots, it's the first alphabetically of those with the highest claim minus risk. That it's perfect on smaller sheets is only tested.
+- If a person's move and any reply by the computer claimed nothing, `undo` takes them back. The game, the computer's random numbers and what's left to take back are then just as they were before that move.
+- A take-back names just the strands that went, newest first, and who drew each. An `undo` that's refused changes nothing.
 
 The proofs stop at the game's state and the coach's findings. They don't cover the text that's read or printed, or the loop in `main` that asks each player in turn.
 
@@ -79,6 +92,7 @@ The proofs stop at the game's state and the coach's findings. They don't cover t
 - How well the computer plays: its search against one that skips nothing, how far ahead each strength looks, that a master wins as Amber on 7 dots against each of the computers, and that its search is never more than seven times as slow as in the opening.
 - That hints on up to 7 dots are perfect, so that following them ends at least as well as the first one said. In every position, counting as one those that differ only in the dots' names or in who has the claimed strands, each move's worth is compared with a plain solver that uses the algebra. Hints are also followed against every line of play.
 - The review, and the coach's wording. In random games on 3 to 9 dots, every answer and the review are compared with the plain referee's. The slowest known reviews are timed.
+- `undo` as it's typed and printed. Random two-person games on 3 to 9 dots are compared with the plain referee, and the openings of random games against an apprentice or a chef are played again without the strands that were taken back. That the review leaves those strands out is tested on examples.
 - Reading commands and options, quitting, and the exit codes, including 1 for input that can't be read.
 - Color on 16-color, 256-color and true-color terminals, and none in a pipe, on a dumb terminal or with NO_COLOR.
 - That nothing crashes or hangs.
@@ -89,4 +103,4 @@ The program stops with a panic, and doesn't play on, if the pebble game moves a 
 
 ## The code
 
-In src/, `pebbles` judges rigidity, `lattice` keeps the pieces, `game` has the rules, `search` is the computer cook and `coach` gives the advice. `command` reads a line, `report`, `picture` and `canvas` make the output, and `main` runs the game. `laman` and proofs/ are only for the claims. NOTES.md has the choices that the spec left open.
+In src/, `pebbles` judges rigidity, `lattice` keeps the pieces, `game` has the rules, `search` is the computer cook, `duel` keeps what `undo` goes back to, and `coach` gives the advice. `command` reads a line, `report`, `picture` and `canvas` make the output, and `main` runs the game. `laman` and proofs/ are only for the claims. NOTES.md has the choices that the spec left open.
