@@ -65,25 +65,31 @@ On up to 7 dots a hint is perfect play. On more, it looks only two turns ahead. 
 
 ## What's proved
 
-These hold for every call that returns. Here "rigid" means Laman's condition, which src/laman.stet states from the strands alone: a group of k dots is rigid if 2k - 3 of the strands inside it can be chosen so that no j dots, from two up, have more than 2j - 3 among them.
+The proofs are about the game's state and the answers that the coach works out. Understanding what you type, printing the results and asking the right player each turn are only tested. So is that the program never crashes or hangs.
 
+Here "rigid" means Laman's condition, which src/laman.stet states from the strands alone: a group of k dots is rigid if you can pick 2k - 3 of its strands so that no j of its dots, from two up, have more than 2j - 3 of the picked strands among them.
+
+The game:
 - The pieces are exactly the largest groups that the drawn strands hold rigid, whatever the order of play. The hinges are exactly the dots that they share.
-- A game starts with no strands, and the cooks alternate, Amber first. Until it's over, any new strand on the sheet is accepted, and no other.
+- A game starts with no strands, and the cooks alternate, Amber first. Until it's over, any new strand between two of the sheet's dots is accepted, and no other.
 - A refused move or a mistyped line leaves the game as it was, and the reason for a refusal is true.
 - No strand is on the sheet twice, and a move never removes one. A claim is never lost and never changes hands, by a move or by `undo`.
-- A cook who stiffens a piece gets all its unclaimed strands, and no others. The turn's list of claims has just those strands, and its length is what the cook's score goes up by.
+- A cook who stiffens a piece gets all its unclaimed strands, and no others. The turn lists just those strands, and the cook's score goes up by that many.
 - Drawing a strand inside a rigid piece scores nothing.
 - The game is over exactly when the whole sheet is rigid. Until then, there's always a strand left to draw.
 - A score is one point for each claimed strand, and the final scores add up to the number of strands drawn. The higher one wins, and equal ones tie.
-- The computer only chooses legal moves, and what it counts for each move that it tries is what that move would score.
-- Asking the coach leaves the game, and the random numbers that the computer draws on, as they were.
-- `moves` has each legal move once. The move would score just its claim. No reply would score more than its risk, and unless that's 0, some reply would score that much.
-- `try` gives the turn that the move would be, and the first alphabetically of the replies that score most. It says that there's nothing to claim, or that the game would end, only when that's so.
-- A hint is a legal move. On more than 7 dots, it's the first alphabetically of those with the highest claim minus risk. That it's perfect on smaller sheets is only tested.
-- If a person's move and any reply by the computer claimed nothing, `undo` takes them back. The game, the computer's random numbers and what's left to take back are then just as they were before that move.
-- A take-back names just the strands that went, newest first, and who drew each. An `undo` that's refused changes nothing.
+- The computer only chooses legal moves, and correctly counts what each move that it tries would claim. That it picks a good one is only tested.
 
-The proofs stop at the game's state and the coach's findings. They don't cover the text that's read or printed, or the loop in `main` that asks each player in turn.
+The coach:
+- Asking the coach changes neither the game nor the random numbers that the computer uses.
+- `moves` lists each legal move once, with exactly what it would claim (+) and exactly the most that a reply could claim (-).
+- `try` shows what the move would really do, and the reply that claims most, taking the first alphabetically in a tie. It says that there's nothing to claim, or that the game would end, only when that's so.
+- A hint is a legal move. On more than 7 dots, it's the move with the highest (+) minus (-), again the first alphabetically in a tie. On up to 7 dots, that it's the best move and names the right winner and margin is only tested, as is `--review` on any sheet.
+
+Taking back:
+- If a person's move and any reply by the computer claimed nothing, `undo` takes them back. The game, the computer's random numbers and the earlier moves that can be taken back are then just as they were before that move.
+- A take-back names just the strands that went, newest first, and who drew each.
+- An `undo` that's refused changes nothing.
 
 ## What's only tested
 
