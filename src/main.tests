@@ -381,6 +381,38 @@ test "a review says when there were no mistakes" with scenarios {
   })
 }
 
+// At turn 13, with best play, AD loses by 3 and AE by 5.
+const misjudged_game = "bc ag ac cg ab bg dh ef af fg ce be ad dg fh"
+
+test "on more than 7 dots, a review says only how the moves looked" with scenarios {
+  (arguments, moves, findings) = each(
+    (
+      "--dots 8 --cocoa human",
+      misjudged_game,
+      "  Turn 3: Amber drew AC, but DE looked better by 3.\n"
+        + "  Turn 13: Amber drew AD, but AE looked better by 3.",
+    ),
+    (
+      "--dots 26 --cocoa human",
+      "ac bc ab quit",
+      "  Turn 2: Cocoa drew BC, but BD looked better by 3.",
+    ),
+    ("--dots 8 --amber chef --seed 1", "", "  No other move looked better."),
+    ("--dots 13 --cocoa human", "ac help board ? quit", "  No other move looked better."),
+  )
+
+  with_program(() => {
+    expect review_of(arguments, moves) == "\nReview, looking only two turns ahead:\n{findings}\n"
+  })
+}
+
+test "on 7 dots, a review still says which move was better" with scenarios {
+  with_program(() => {
+    expect review_of("--dots 7 --cocoa human", "ab bc ac quit")
+      == "\nReview, against best play:\n  Turn 2: Cocoa drew BC, but CD was better by 2.\n"
+  })
+}
+
 test "a review judges the computer's moves too" with scenarios {
   with_program(() => {
     expect review_of("--dots 8 --cocoa apprentice --seed 3", "ab")
