@@ -1,7 +1,7 @@
 // These tests run the real main on a simulated machine.
 import server/scenarios { becomes_true, run_command, start_command }
 import ./game { Game }
-import ./helpers { shuffled_strands }
+import ./helpers { named, shuffled_strands }
 import ./referee { Referee, Solved, name_of }
 import ./search
 
@@ -410,6 +410,50 @@ test "on 7 dots, a review still says which move was better" with scenarios {
   with_program(() => {
     expect review_of("--dots 7 --cocoa human", "ab bc ac quit")
       == "\nReview, against best play:\n  Turn 2: Cocoa drew BC, but CD was better by 2.\n"
+  })
+}
+
+// What the cook to move gains on the other, from this move to the end, with best play. That search
+// is compared with the plain referee's in coach.tests, and on an ending it's quick on any sheet.
+fn true_gain(game: Game, strand: Strand) -> Int {
+  var after = copy game
+  claimed = after.play(strand).claimed.size
+  claimed - search.best_gain(after)
+}
+
+type SolvableSheet = Int where 3 <= it <= 12
+
+test "whatever a review states as a fact about an ending is so with best play" (
+  dot_count: SolvableSheet,
+  seed: Int,
+) with scenarios {
+  set_time_limit(120s)
+
+  // An apprentice's games give the review something to list, and a chef's often don't.
+  turns_ahead = each(1, 2)
+  var game = Game(dot_count), rng = random.new(seed), played = List<(Game, Strand)>()
+  while not game.is_over() {
+    strand = search.choose(game, turns_ahead, edit rng)
+    played.push((game, strand))
+    _ = game.play(strand)
+  }
+
+  with_program(() => {
+    input = played.map(turn => "{turn.1}\n").join("")
+    output = transcript("--dots {dot_count} --cocoa human --review", input)
+    for (before, drew) in played.last_items(5) {
+      opening = "  Turn {before.drawn.size + 1}: "
+      for line in output.lines() {
+        if line.contains("No mistakes") {
+          expect true_gain(before, drew) == search.best_gain(before)
+        }
+
+        if line.starts_with(opening) and line.cut_text(" was better by ") is (start, some(end)) {
+          margin = true_gain(before, named(start.last_bytes(2))) - true_gain(before, drew)
+          expect end == "{margin}."
+        }
+      }
+    }
   })
 }
 
