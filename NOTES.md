@@ -15,6 +15,7 @@
 9. On up to 7 dots, if I follow every hint, I finish at least as well as the first one said, whatever the other cook does.
 10. After a take-back, the game goes on just as if those strands had never been drawn, down to the moves that the computer chooses.
 11. An `undo` that takes nothing back changes nothing.
+12. The coach says that a move was better, or that there were no mistakes, only when it has worked that out to the end of the game.
 
 ## Other rules
 - Amber moves first. Nobody may pass, and a claim earns no extra turn.
@@ -45,5 +46,6 @@
 - What follows `try` and a space is read and refused just as a move is. Anything but two dots there, or nothing, is a mistyped line. So is `try` with a tab or a hyphen in place of that space.
 - `try` gives the move's announcement, and then that of the reply that claims most, or says that there'd be nothing to claim, or that the game would end.
 - `hint` names the move of highest worth. On up to 7 dots it says who'd win with best play and by how much, and on more that it looks only two turns ahead.
-- `--review` follows the game's last line, finished or not. It lists each move, by person or computer, that was worth less than the hint's, with the difference, or says `No mistakes.` Turns count both cooks' strands, from 1.
+- `--review` follows the game's last line, finished or not. It lists each move, by person or computer, that was worth less than the hint's, with the difference. Turns count both cooks' strands, from 1.
+- On up to 7 dots, the review says that the hint's move `was better`, or if it lists nothing, `No mistakes.` On more, it says `looked better` or `No other move looked better.`, however near the end the move was.
 - No answer or review takes more than a few seconds, on any sheet. The coach uses no color.

@@ -61,7 +61,9 @@ Suppose Amber draws AC, and ABCD sets hard! That claims 5 strands: AB AC AD BC C
 Hint: AC. With best play, Cocoa wins by 3.
 ```
 
-On up to 7 dots a hint is perfect play. On more, it looks only two turns ahead. With `--review`, the game ends with a list of the moves, by either cook, that were worth less than the hint's. The slowest reviews that are known take a second or so.
+On up to 7 dots a hint is perfect play. With `--review`, the game ends with a list of the moves, by either cook, that were worth less than the hint's. The slowest reviews that are known take a second or so.
+
+On more than 7 dots the coach looks only two turns ahead, so a move that the hint or the review prefers can turn out worse. There the review says that a move `looked better`, and not that it `was better`.
 
 ## What's proved
 
@@ -97,7 +99,7 @@ Taking back:
 - What's printed. In random two-person games on 3 to 26 dots, every announcement, list, refusal and verdict is compared with a plain referee that uses that algebra. The picture and the wrapping of long lists are tested on examples.
 - How well the computer plays: its search against one that skips nothing, how far ahead each strength looks, that a master wins as Amber on 7 dots against each of the computers, and that its search is never more than seven times as slow as in the opening.
 - That hints on up to 7 dots are perfect, so that following them ends at least as well as the first one said. In every position, counting as one those that differ only in the dots' names or in who has the claimed strands, each move's worth is compared with a plain solver that uses the algebra. Hints are also followed against every line of play.
-- The review, and the coach's wording. In random games on 3 to 9 dots, every answer and the review are compared with the plain referee's. The slowest known reviews are timed.
+- The review, and the coach's wording. In random games on 3 to 9 dots, every answer and the review are compared with the plain referee's. In the computers' games on 3 to 12 dots, whatever the review states as a fact about the last five turns is compared with best play. The slowest known reviews are timed.
 - `undo` as it's typed and printed. Random two-person games on 3 to 9 dots are compared with the plain referee, and the openings of random games against an apprentice or a chef are played again without the strands that were taken back. That the review leaves those strands out is tested on examples.
 - Reading commands and options, quitting, and the exit codes, including 1 for input that can't be read.
 - Color on 16-color, 256-color and true-color terminals, and none in a pipe, on a dumb terminal or with NO_COLOR.

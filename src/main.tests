@@ -362,33 +362,30 @@ test "a review follows quit or the end of the input too" with scenarios {
       == [
         "",
         "Review, looking only two turns ahead:",
-        "  Turn 2: Cocoa drew BC, but CD was better by 3.",
-        "  Turn 3: Amber drew DE, but AC was better by 6.",
+        "  Turn 2: Cocoa drew BC, but CD looked better by 3.",
+        "  Turn 3: Amber drew DE, but AC looked better by 6.",
       ]
   })
 }
 
 test "a review says when there were no mistakes" with scenarios {
-  (arguments, moves, basis) = each(
-    ("--dots 3 --cocoa human", "ab bc moves hint ac", "against best play"),
-    ("--dots 7", "quit", "against best play"),
-    ("--dots 6 --amber master --cocoa master --seed 1", "", "against best play"),
-    ("--dots 8 --amber chef --cocoa chef --seed 1", "", "looking only two turns ahead"),
+  (arguments, moves) = each(
+    ("--dots 3 --cocoa human", "ab bc moves hint ac"),
+    ("--dots 7", "quit"),
+    ("--dots 6 --amber master --cocoa master --seed 1", ""),
   )
 
   with_program(() => {
-    expect review_of(arguments, moves) == "\nReview, {basis}:\n  No mistakes.\n"
+    expect review_of(arguments, moves) == "\nReview, against best play:\n  No mistakes.\n"
   })
 }
 
-// At turn 13, with best play, AD loses by 3 and AE by 5.
-const misjudged_game = "bc ag ac cg ab bg dh ef af fg ce be ad dg fh"
-
 test "on more than 7 dots, a review says only how the moves looked" with scenarios {
   (arguments, moves, findings) = each(
+    // At turn 13, with best play, AD loses by 3 and AE by 5.
     (
       "--dots 8 --cocoa human",
-      misjudged_game,
+      "bc ag ac cg ab bg dh ef af fg ce be ad dg fh",
       "  Turn 3: Amber drew AC, but DE looked better by 3.\n"
         + "  Turn 13: Amber drew AD, but AE looked better by 3.",
     ),
@@ -460,7 +457,7 @@ test "whatever a review states as a fact about an ending is so with best play" (
 test "a review judges the computer's moves too" with scenarios {
   with_program(() => {
     expect review_of("--dots 8 --cocoa apprentice --seed 3", "ab")
-      .ends_with(":\n  Turn 2: Cocoa drew BC, but CD was better by 3.\n")
+      .ends_with(":\n  Turn 2: Cocoa drew BC, but CD looked better by 3.\n")
   })
 }
 

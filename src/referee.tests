@@ -201,14 +201,17 @@ pub fn Referee.give_review(edit self, edit solved: Solved) {
     loss = worth - earlier.worth_of(held.strand, edit solved)
     if loss > 0 {
       made = "Turn {at + 1}: {cooks[at % 2]} drew {names_of([held.strand])}"
-      @said.push("  {made}, but {names_of([better])} was better by {loss}.")
+      verb = if @dot_count > 7 { "looked" } else { "was" }
+      @said.push("  {made}, but {names_of([better])} {verb} better by {loss}.")
       is_flawless = false
     }
 
     earlier.draw(held.strand)
   }
 
-  if is_flawless { @said.push("  No mistakes.") }
+  if is_flawless {
+    @said.push(if @dot_count > 7 { "  No other move looked better." } else { "  No mistakes." })
+  }
 }
 
 fn Referee.cook_in(self, turns: Int) -> Str { cooks[(@drawn.size + turns) % 2] }

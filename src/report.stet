@@ -164,17 +164,20 @@ pub fn hint(game: Game, best: Hint) -> Text {
   "Hint: {best.strand}. {outlook}"
 }
 
+// Only what was worked out to the end of the game is stated as a fact.
 pub fn review(game: Game, missteps: [Misstep]) -> Text {
-  heading = match coach.horizon(game) {
-    :whole_game => "Review, against best play:"
-    :two_turns => "Review, looking only two turns ahead:"
+  (heading, verb, nothing_found) = match coach.horizon(game) {
+    :whole_game => ("Review, against best play:", "was", "No mistakes.")
+    :two_turns =>
+      ("Review, looking only two turns ahead:", "looked", "No other move looked better.")
   }
 
-  lines = if missteps.is_empty() { "  No mistakes." } else { missteps.map(misstep).join("\n") }
+  if missteps.is_empty() { return "{heading}\n  {nothing_found}" }
+  lines = missteps.map(made => misstep(made, verb)).join("\n")
   "{heading}\n{lines}"
 }
 
-fn misstep(made: Misstep) -> Text {
+fn misstep(made: Misstep, verb: Str) -> Text {
   "  Turn {made.turn_number}: {made.cook.title} drew {made.drew}, "
-    + "but {made.better} was better by {made.margin}."
+    + "but {made.better} {verb} better by {made.margin}."
 }

@@ -18,7 +18,7 @@ awk '{ print "moves"; print "hint"; print "try " $0; print }' moves > asked
 test "$(grep -c '^What .* would claim' out)" = 302
 test "$(grep -c '^Hint: ' out)" = 302
 grep -q '^That would end the game' out
-test "$(tail -n 1 out)" = '  Turn 277: Amber drew AY, but YZ was better by 23.'
+test "$(tail -n 1 out)" = '  Turn 277: Amber drew AY, but YZ looked better by 23.'
 
 # It ends the same way, with the same review, if YZ is drawn and taken back before 300 of its moves.
 sed -n '/^The cage is/,$p' out > ending
