@@ -2,6 +2,7 @@
 import cli
 import io
 import random
+import system { Stdout }
 import terminal
 import ./coach
 import ./command
@@ -9,6 +10,17 @@ import ./dots { DotCount, Strand }
 import ./duel { Duel }
 import ./picture
 import ./report
+import ./search
+
+// In a pipe or a file, what's printed is held back until it's flushed, and is lost if the program
+// is stopped. So nothing is held back when the computer, a hint or the review starts to think.
+claim before search.choose(_, _, _, _) { is_all_delivered() }
+claim before coach.hint(_) { is_all_delivered() }
+claim before coach.review(_) { is_all_delivered() }
+
+spec fn is_all_delivered() -> Bool {
+  after Console.print(_) returned _ { Stdout.flush called }
+}
 
 type Player = human | apprentice | chef | master
 
@@ -82,6 +94,9 @@ fn Session.show_board(self) {
 }
 
 fn run(options: Options) {
+  // A game prints in just the one way that `is_all_delivered` knows of.
+  claim never uses Console.print except [Console.print]
+
   var session = Session {
     duel: Duel(options.dots, random.new(options.seed else Random.bytes(8).load_le64(0))),
     input: io.stdin(),
