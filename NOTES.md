@@ -16,6 +16,7 @@
 10. After a take-back, the game goes on just as if those strands had never been drawn, down to the moves that the computer chooses.
 11. An `undo` that takes nothing back changes nothing.
 12. The coach says that a move was better, or that there were no mistakes, only when it has worked that out to the end of the game.
+13. If I stop a game while the computer or the review is thinking, my record has every turn played so far.
 
 ## Other rules
 - Amber moves first. Nobody may pass, and a claim earns no extra turn.
@@ -25,6 +26,7 @@
 - A lone strand is listed as a piece, but it takes a group of three or more dots to make a claim.
 - Letters may be in either case and either order, with spaces, hyphens or commas between them. A blank line shows the sheet again, `?` is `help`, and `exit` is `quit`.
 - The lists under the picture wrap at 80 columns. A turn's announcement is always one line, however many strands it names.
+- In a pipe or a file, as on a terminal, all that's been printed is delivered before the computer starts to choose a move, and before a hint or the review is worked out.
 - Quitting, or the end of the input, prints the score with no winner and exits with 0. A bad option exits with 2, and input that can't be read with 1.
 - On a color terminal, Amber's strands are yellow and Cocoa's magenta. There's no color in a pipe, or if NO_COLOR is set. As is the custom, an empty NO_COLOR counts as unset.
 

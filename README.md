@@ -67,7 +67,7 @@ On more than 7 dots the coach looks only two turns ahead, so a move that the hin
 
 ## What's proved
 
-The proofs are about the game's state and the answers that the coach works out. Understanding what you type, printing the results and asking the right player each turn are only tested. So is that the program never crashes or hangs.
+The proofs are about the game's state, the answers that the coach works out, and when the output is flushed. Understanding what you type, printing the results and asking the right player each turn are only tested. So is that the program never crashes or hangs.
 
 Here "rigid" means Laman's condition, which src/laman.stet states from the strands alone: a group of k dots is rigid if you can pick 2k - 3 of its strands so that no j of its dots, from two up, have more than 2j - 3 of the picked strands among them.
 
@@ -93,6 +93,9 @@ Taking back:
 - A take-back names just the strands that went, newest first, and who drew each.
 - An `undo` that's refused changes nothing.
 
+Recording a game:
+- All that's been printed is flushed before the computer starts to choose a move, and before a hint or the review is worked out. That each turn is printed, and that the flush gets it to a pipe or a file, are only tested.
+
 ## What's only tested
 
 - That Laman's condition matches real rigidity, which is his theorem. The pieces are compared with linear algebra for all 32,768 webs on six dots, and for random ones on up to 26.
@@ -101,6 +104,7 @@ Taking back:
 - That hints on up to 7 dots are perfect, so that following them ends at least as well as the first one said. In every position, counting as one those that differ only in the dots' names or in who has the claimed strands, each move's worth is compared with a plain solver that uses the algebra. Hints are also followed against every line of play.
 - The review, and the coach's wording. In random games on 3 to 9 dots, every answer and the review are compared with the plain referee's. In the computers' games on 3 to 12 dots, whatever the review states as a fact about the last five turns is compared with best play. The slowest known reviews are timed.
 - `undo` as it's typed and printed. Random two-person games on 3 to 9 dots are compared with the plain referee, and the openings of random games against an apprentice or a chef are played again without the strands that were taken back. That the review leaves those strands out is tested on examples.
+- That a game that's stopped while a master, a hint or the review is thinking has left every turn so far in a pipe or a file. test/stopped.sh stops the built program and reads its record.
 - Reading commands and options, quitting, and the exit codes, including 1 for input that can't be read.
 - Color on 16-color, 256-color and true-color terminals, and none in a pipe, on a dumb terminal or with NO_COLOR.
 - That nothing crashes or hangs.

@@ -79,7 +79,10 @@ fn Session.ask(edit self) -> Action? {
         some(reason) => report.refusal(game, strand, reason)
         none => report.preview(coach.preview(game, strand))
       })
-      :hint => Console.print(report.hint(game, coach.hint(game)))
+      :hint => {
+        deliver_output()
+        Console.print(report.hint(game, coach.hint(game)))
+      }
       :undo => return :undo
       :board => @show_board()
       :help => Console.print("\n{report.help}\n")
@@ -92,6 +95,9 @@ fn Session.show_board(self) {
   game = @duel.game
   Console.print("\n{picture.draw(game, @in_color)}\n\n{report.position(game, @in_color)}\n")
 }
+
+// A failure needs no handling here, since the runtime reports lost output in the exit code.
+fn deliver_output() { _ = Stdout.flush() }
 
 fn run(options: Options) {
   // A game prints in just the one way that `is_all_delivered` knows of.
@@ -113,7 +119,10 @@ fn run(options: Options) {
     action = session.next_action(player) else break
     Console.print(match action {
       :draw(strand) => report.turn(session.duel.draw(strand))
-      :think(turns) => report.turn(session.duel.think(turns))
+      :think(turns) => {
+        deliver_output()
+        report.turn(session.duel.think(turns))
+      }
       :undo => {
         undone = session.duel.undo() catch reason {
           Console.print(report.undo_refusal(reason))
@@ -129,6 +138,7 @@ fn run(options: Options) {
 
   Console.print(report.ending(session.duel.game))
   if options.review {
+    deliver_output()
     Console.print("\n{report.review(session.duel.game, coach.review(session.duel.game))}")
   }
 }
