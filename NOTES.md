@@ -25,6 +25,7 @@
 - Strands may cross, and a crossing isn't a joint.
 - A lone strand is listed as a piece, but it takes a group of three or more dots to make a claim.
 - Letters may be in either case and either order, with spaces, hyphens or commas between them. A blank line shows the sheet again, `?` is `help`, and `exit` is `quit`.
+- On more than 12 dots, the help ends with a blank line and `On this many dots the picture can mislead, so trust the lists under it.`, both when the game starts and when it's asked for.
 - The lists under the picture wrap at 80 columns. A turn's announcement is always one line, however many strands it names.
 - In a pipe or a file, as on a terminal, all that's been printed is delivered before the computer starts to choose a move, and before a hint or the review is worked out.
 - Quitting, or the end of the input, prints the score with no winner and exits with 0. A bad option exits with 2, and input that can't be read with 1.

@@ -32,7 +32,7 @@ Cocoa draws AC, and ABCD sets hard! That claims 5 strands: AB AC AD BC CD.
   Hinge at D  ABCD, DE
 ```
 
-A sheet has 3 to 26 dots, though past a dozen the picture gets crowded, a strand can run through another dot's letter, and the lists are the better guide. Either cook can be a `human`, an `apprentice` who grabs the most strands, a `chef` who also weighs your reply, or a `master` who thinks for about a second, or up to three on the largest sheets. On 7 dots, Amber can force a win.
+A sheet has 3 to 26 dots, though past a dozen the picture gets crowded, a strand can run through another dot's letter, and the help says to trust the lists. Either cook can be a `human`, an `apprentice` who grabs the most strands, a `chef` who also weighs your reply, or a `master` who thinks for about a second, or up to three on the largest sheets. On 7 dots, Amber can force a win.
 
 ## Taking a move back
 
@@ -99,7 +99,7 @@ Recording a game:
 ## What's only tested
 
 - That Laman's condition matches real rigidity, which is his theorem. The pieces are compared with linear algebra for all 32,768 webs on six dots, and for random ones on up to 26.
-- What's printed. In random two-person games on 3 to 26 dots, every announcement, list, refusal and verdict is compared with a plain referee that uses that algebra. The picture and the wrapping of long lists are tested on examples.
+- What's printed. In random two-person games on 3 to 26 dots, every announcement, list, refusal and verdict is compared with a plain referee that uses that algebra. The picture and the wrapping of long lists are tested on examples. Every strand on every sheet is drawn, to check that the help warns wherever one can run through a third dot's letter.
 - How well the computer plays: its search against one that skips nothing, how far ahead each strength looks, that a master wins as Amber on 7 dots against each of the computers, and that its search is never more than seven times as slow as in the opening.
 - That hints on up to 7 dots are perfect, so that following them ends at least as well as the first one said. In every position, counting as one those that differ only in the dots' names or in who has the claimed strands, each move's worth is compared with a plain solver that uses the algebra. Hints are also followed against every line of play.
 - The review, and the coach's wording. In random games on 3 to 9 dots, every answer and the review are compared with the plain referee's. In the computers' games on 3 to 12 dots, whatever the review states as a fact about the last five turns is compared with best play. The slowest known reviews are timed.

@@ -85,7 +85,7 @@ fn Session.ask(edit self) -> Action? {
       }
       :undo => return :undo
       :board => @show_board()
-      :help => Console.print("\n{report.help}\n")
+      :help => Console.print("\n{report.help(game.dot_count)}\n")
       :quit => return none
     }
   }
@@ -112,7 +112,7 @@ fn run(options: Options) {
   Console.print(
     "THE CARAMEL CAGE: Amber ({options.amber.name}) against Cocoa ({options.cocoa.name})"
   )
-  Console.print("\n{report.help}")
+  Console.print("\n{report.help(options.dots)}")
   session.show_board()
   while not session.duel.game.is_over() {
     player = if session.duel.game.to_move is :amber { options.amber } else { options.cocoa }

@@ -23,10 +23,10 @@ test "two people play to the end, and see the hinges after each turn" with scena
   })
 }
 
-// The lines that follow the rules, with long lists unwrapped. This leaves out the pictures, which
-// have no lower-case letters or plus signs.
+// The lines that follow the list of commands, with long lists unwrapped. This leaves out the
+// pictures, which have no lower-case letters or plus signs.
 fn spoken_lines(output: Str) -> List<Text> {
-  (_, some(play)) = output.cut_text(report.help) else panic("a game opens with its rules")
+  (_, some(play)) = output.cut_text("leave the game\n") else panic("a game opens with its rules")
   unwrapped = play.replace("\n" + " ".repeat(14), " ")
   unwrapped.lines()
     .filter(line => line != line.upper_ascii() or line.contains("+"))

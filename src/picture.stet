@@ -13,6 +13,9 @@ pub table ink_of(owner: Cook?) -> Ink {
   some(:cocoa) => :magenta
 }
 
+// Whether the ring is so crowded that a strand can seem to be joined to a dot that it only passes.
+pub fn can_mislead(dot_count: DotCount) -> Bool { dot_count > 12 }
+
 // The ring grows with the number of dots, and the largest just fits in 80 columns.
 fn radius(dot_count: DotCount) -> Spot {
   rows = 2 + dot_count / 2

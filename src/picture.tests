@@ -45,7 +45,7 @@ fn runs_through_a_dot(strand: Strand, dot_count: DotCount) -> Bool {
 test "on any sheet where a strand can run through a third dot, the help warns of the picture" {
   dot_count: DotCount = each(3..=max_dots)
   if all_strands(dot_count).any(strand => runs_through_a_dot(strand, dot_count)) {
-    expect report.help.contains("the picture can mislead")
+    expect report.help(dot_count).contains("the picture can mislead")
   }
 }
 

@@ -2,7 +2,7 @@
 import unicode/wrapping
 import ./coach { Forecast, Hint, Misstep, Preview }
 import ./command { Mistake }
-import ./dots { DotSet, Strand, letter }
+import ./dots { DotCount, DotSet, Strand, letter }
 import ./duel { Move, UndoRefusal }
 import ./game { Cook, Game, Refusal, Turn }
 import ./picture
@@ -10,7 +10,7 @@ import ./picture
 const label_width = 14
 const line_width = 80
 
-pub const help = """
+const instructions = """
   Take turns joining two dots with a strand. A four-sided frame wobbles, but a
   triangle can't. If your strand stops a group from flexing, you claim all of
   that group's unclaimed strands. A strand inside a piece that's already rigid
@@ -27,6 +27,11 @@ pub const help = """
     help    show these rules
     quit    leave the game
   """
+
+pub fn help(dot_count: DotCount) -> Text {
+  if not picture.can_mislead(dot_count) { return instructions }
+  "{instructions}\n\nOn this many dots the picture can mislead, so trust the lists under it."
+}
 
 pub fn turn(played: Turn) -> Text {
   opening = "{played.cook.title} draws {played.strand}"
