@@ -1,7 +1,7 @@
 # Notes
 
 ## Open questions
-- **Should `undo` take back a move that claimed strands?** The ticket for `undo` makes no exception for one, but never mentions claims, and none of its cases takes one back. SPEC.md says that each strand is claimed at most once and that claims never change hands, which is rule 4 below. So for now that `undo` is refused. The cost is that a slip stands if it claimed something, or if the computer's reply did. To allow it, reword rule 4 and SPEC.md, and remove the `claimed` refusal from `Duel.undo`.
+None.
 
 ## Rules that must always hold
 1. A group is called rigid exactly when its connections would hold it rigid with the dots in general position.
@@ -35,7 +35,7 @@
 - `undo`, in either case, takes back the last strand that a person drew, and the computer's reply if there was one. That person is prompted again. Typing it again goes further back. `undo` followed by anything but blanks is a mistyped line.
 - It prints `Cocoa takes back DE.` for each strand, newest first, and then shows the sheet as `board` does.
 - If no strand on the sheet was drawn by a person, it prints `There's no move to take back.`, so the computer's opening move stays.
-- If any of the strands that it would take back has been claimed, it takes back none of them, and prints `That would take back a claim, and claims are for good.` So it never goes back past the latest claim.
+- If any of the strands that it would take back has been claimed, it takes back none of them, and prints `That would take back a claim, and claims are for good.` That goes for a claim by the computer's reply too, so it never goes back past the latest claim.
 - A refused `undo` doesn't show the sheet, and the same cook is prompted again.
 - A strand that was taken back may be drawn again, by either cook. `--review` leaves it out, and doesn't count it as a turn.
 - The computer answers the same move in the same way as before, with or without a seed.

@@ -32,7 +32,9 @@ Cocoa draws AC, and ABCD sets hard! That claims 5 strands: AB AC AD BC CD.
   Hinge at D  ABCD, DE
 ```
 
-A sheet has 3 to 26 dots, though past a dozen the picture gets crowded, a strand can run through another dot's letter, and the help says to trust the lists. Either cook can be a `human`, an `apprentice` who grabs the most strands, a `chef` who also weighs your reply, or a `master` who thinks for about a second, or up to three on the largest sheets. On 7 dots, Amber can force a win.
+A sheet has 3 to 26 dots, though past a dozen the picture gets crowded, a strand can run through another dot's letter, and the help says to trust the lists. Either cook can be a `human`, an `apprentice` who grabs the most strands, a `chef` who also weighs your reply, or a `master` who thinks for about a second, or up to three on the largest sheets.
+
+On some sheets, moving first or second counts for more than strength. On 7 dots, Amber can force a win, and on 9, a master as Amber lost all six games that were run against a chef. So for a fair match, play twice and swap sides, as with `--amber chef --cocoa human`.
 
 ## Taking a move back
 

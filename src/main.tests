@@ -633,6 +633,18 @@ test "a refused undo prints one line, and the same cook is prompted again" with 
   })
 }
 
+test "a slip stands if the computer's reply to it claimed" with scenarios {
+  with_program(() => {
+    typed = "ab cd ad undo board quit"
+    expect story("--seed 2", typed).last_items(3) == [
+      "Amber draws AD.",
+      "Cocoa draws BD, and ABD sets hard! That claims 3 strands: AB AD BD.",
+      for_good,
+    ]
+    expect transcript("--seed 2", typed.replace(" ", "\n")).ends_with("Amber 0, Cocoa 3.\n")
+  })
+}
+
 test "a review leaves out the strands that were taken back" with scenarios {
   with_program(() => {
     expect review_of("--dots 5 --cocoa human", "ab bc ac ad bd cd undo ae undo cd ae be").lines()
