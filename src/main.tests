@@ -7,7 +7,8 @@ import ./search
 
 fn with_program(scene: fn()) { scenarios.run(main, autostart: false, scene) }
 
-// What a run that ends normally prints.
+// What a run that ends normally prints. Here and in the other helpers, the input is just what's
+// typed, with its newlines.
 fn transcript(arguments: Str, input: [u8]) -> Text {
   ran = run_command(arguments, input: input)
   expect ran.exit_code == 0 and ran.stderr == ""
@@ -340,38 +341,40 @@ test "every word from the coach is what a plain referee would say" (
 }
 
 // What --review adds to the end of a game. It must leave the rest as it was.
-fn review_of(arguments: Str, moves: Str) -> Text {
-  input = moves.replace(" ", "\n")
+fn review_of(arguments: Str, input: Str) -> Text {
   transcript("{arguments} --review", input).strip_prefix(transcript(arguments, input))
     else panic("the review changed the game")
 }
 
 test "a review follows a finished game, and lists each move that fell short" with scenarios {
   with_program(() => {
-    expect review_of("--dots 6 --cocoa human", "AE DE BF EF CE AC AD CF AF CD BE").lines() == [
-      "",
-      "Review, against best play:",
-      "  Turn 3: Amber drew BF, but AD was better by 6.",
-      "  Turn 4: Cocoa drew EF, but AD was better by 5.",
-      "  Turn 5: Amber drew CE, but AF was better by 2.",
-      "  Turn 7: Amber drew AD, but AF was better by 2.",
-      "  Turn 8: Cocoa drew CF, but BE was better by 2.",
-      "  Turn 9: Amber drew AF, but AB was better by 5.",
-      "  Turn 10: Cocoa drew CD, but AB was better by 7.",
-    ]
+    expect review_of("--dots 6 --cocoa human", "AE\nDE\nBF\nEF\nCE\nAC\nAD\nCF\nAF\nCD\nBE").lines()
+      == [
+        "",
+        "Review, against best play:",
+        "  Turn 3: Amber drew BF, but AD was better by 6.",
+        "  Turn 4: Cocoa drew EF, but AD was better by 5.",
+        "  Turn 5: Amber drew CE, but AF was better by 2.",
+        "  Turn 7: Amber drew AD, but AF was better by 2.",
+        "  Turn 8: Cocoa drew CF, but BE was better by 2.",
+        "  Turn 9: Amber drew AF, but AB was better by 5.",
+        "  Turn 10: Cocoa drew CD, but AB was better by 7.",
+      ]
   })
 }
 
 test "a review follows quit or the end of the input too" with scenarios {
   with_program(() => {
-    expect review_of("--dots 6 --cocoa human", "bd be ef de df bf hint moves quit").lines() == [
-      "",
-      "Review, against best play:",
-      "  Turn 3: Amber drew EF, but DE was better by 3.",
-      "  Turn 6: Cocoa drew BF, but AB was better by 1.",
-    ]
+    expect review_of("--dots 6 --cocoa human", "bd\nbe\nef\nde\ndf\nbf\nhint\nmoves\nquit").lines()
+      == [
+        "",
+        "Review, against best play:",
+        "  Turn 3: Amber drew EF, but DE was better by 3.",
+        "  Turn 6: Cocoa drew BF, but AB was better by 1.",
+      ]
 
-    expect review_of("--dots 10 --cocoa human", "moves ab bc hint de hint moves ac hint").lines()
+    expect review_of("--dots 10 --cocoa human", "moves\nab\nbc\nhint\nde\nhint\nmoves\nac\nhint")
+        .lines()
       == [
         "",
         "Review, looking only two turns ahead:",
@@ -382,43 +385,43 @@ test "a review follows quit or the end of the input too" with scenarios {
 }
 
 test "a review says when there were no mistakes" with scenarios {
-  (arguments, moves) = each(
-    ("--dots 3 --cocoa human", "ab bc moves hint ac"),
+  (arguments, input) = each(
+    ("--dots 3 --cocoa human", "ab\nbc\nmoves\nhint\nac"),
     ("--dots 7", "quit"),
     ("--dots 6 --amber master --cocoa master --seed 1", ""),
   )
 
   with_program(() => {
-    expect review_of(arguments, moves) == "\nReview, against best play:\n  No mistakes.\n"
+    expect review_of(arguments, input) == "\nReview, against best play:\n  No mistakes.\n"
   })
 }
 
 test "on more than 7 dots, a review says only how the moves looked" with scenarios {
-  (arguments, moves, findings) = each(
+  (arguments, input, findings) = each(
     // At turn 13, with best play, AD loses by 3 and AE by 5.
     (
       "--dots 8 --cocoa human",
-      "bc ag ac cg ab bg dh ef af fg ce be ad dg fh",
+      "bc\nag\nac\ncg\nab\nbg\ndh\nef\naf\nfg\nce\nbe\nad\ndg\nfh",
       "  Turn 3: Amber drew AC, but DE looked better by 3.\n"
         + "  Turn 13: Amber drew AD, but AE looked better by 3.",
     ),
     (
       "--dots 26 --cocoa human",
-      "ac bc ab quit",
+      "ac\nbc\nab\nquit",
       "  Turn 2: Cocoa drew BC, but BD looked better by 3.",
     ),
     ("--dots 8 --amber chef --seed 1", "", "  No other move looked better."),
-    ("--dots 13 --cocoa human", "ac help board ? quit", "  No other move looked better."),
+    ("--dots 13 --cocoa human", "ac\nhelp\nboard\n?\nquit", "  No other move looked better."),
   )
 
   with_program(() => {
-    expect review_of(arguments, moves) == "\nReview, looking only two turns ahead:\n{findings}\n"
+    expect review_of(arguments, input) == "\nReview, looking only two turns ahead:\n{findings}\n"
   })
 }
 
 test "on 7 dots, a review still says which move was better" with scenarios {
   with_program(() => {
-    expect review_of("--dots 7 --cocoa human", "ab bc ac quit")
+    expect review_of("--dots 7 --cocoa human", "ab\nbc\nac\nquit")
       == "\nReview, against best play:\n  Turn 2: Cocoa drew BC, but CD was better by 2.\n"
   })
 }
@@ -518,26 +521,27 @@ const no_move = "There's no move to take back."
 const for_good = "That would take back a claim, and claims are for good."
 
 // Each strand that's drawn or taken back, and each refusal of undo, in order.
-fn story(arguments: Str, typed: Str) -> List<Text> {
-  spoken_lines(transcript(arguments, typed.replace(" ", "\n")))
+fn story(arguments: Str, input: Str) -> List<Text> {
+  spoken_lines(transcript(arguments, input))
     .filter(line => line.contains(" draws ") or line.contains(" back"))
     .map(line => "{line.trim_suffix(" Nothing stiffens.")}")
 }
 
 test "between two people, undo takes back one strand, which either may draw again" with scenarios {
   with_program(() => {
-    expect story("--dots 5 --cocoa human", "undo ab ad undo cd UNDO Undo undo ad ab quit") == [
-      no_move,
-      "Amber draws AB.",
-      "Cocoa draws AD.",
-      "Cocoa takes back AD.",
-      "Cocoa draws CD.",
-      "Cocoa takes back CD.",
-      "Amber takes back AB.",
-      no_move,
-      "Amber draws AD.",
-      "Cocoa draws AB.",
-    ]
+    expect story("--dots 5 --cocoa human", "undo\nab\nad\nundo\ncd\nUNDO\nUndo\nundo\nad\nab\nquit")
+      == [
+        no_move,
+        "Amber draws AB.",
+        "Cocoa draws AD.",
+        "Cocoa takes back AD.",
+        "Cocoa draws CD.",
+        "Cocoa takes back CD.",
+        "Amber takes back AB.",
+        no_move,
+        "Amber draws AD.",
+        "Cocoa draws AB.",
+      ]
   })
 }
 
@@ -549,7 +553,10 @@ test "undo takes back the computer's reply too, and the same move gets it again"
   other: List<Text> = ["Amber draws EI.", "Cocoa draws FH."]
   other_back: List<Text> = ["Cocoa takes back FH.", "Amber takes back EI."]
   with_program(() => {
-    expect story("--dots 9 --seed 3", "undo ab undo ab cd undo undo undo ei undo ab cd quit")
+    expect story(
+      "--dots 9 --seed 3",
+      "undo\nab\nundo\nab\ncd\nundo\nundo\nundo\nei\nundo\nab\ncd\nquit",
+    )
       == [no_move]
         + first
         + first_back
@@ -567,14 +574,15 @@ test "undo takes back the computer's reply too, and the same move gets it again"
 
 test "the computer repeats its reply without a seed too" with scenarios {
   with_program(() => {
-    replies = story("--dots 26", "ab undo ".repeat(5)).filter(line => line.contains("Cocoa draws"))
+    replies =
+      story("--dots 26", "ab\nundo\n".repeat(5)).filter(line => line.contains("Cocoa draws"))
     expect replies == List.filled(5, replies[0])
   })
 }
 
 test "the computer's opening move stays" with scenarios {
   with_program(() => {
-    expect story("--amber chef --seed 3 --cocoa human", "undo ab undo undo cd quit") == [
+    expect story("--amber chef --seed 3 --cocoa human", "undo\nab\nundo\nundo\ncd\nquit") == [
       "Amber draws FG.",
       no_move,
       "Cocoa draws AB.",
@@ -602,7 +610,7 @@ test "undo passes over lines that aren't moves, and shows the sheet as board doe
 
 test "un and do are still strands" with scenarios {
   with_program(() => {
-    expect story("--dots 26 --cocoa human", "un do undo od undo undo") == [
+    expect story("--dots 26 --cocoa human", "un\ndo\nundo\nod\nundo\nundo") == [
       "Amber draws NU.",
       "Cocoa draws DO.",
       "Cocoa takes back DO.",
@@ -614,20 +622,20 @@ test "un and do are still strands" with scenarios {
 }
 
 test "a refused undo prints one line, and the same cook is prompted again" with scenarios {
-  (arguments, moves, answer, cook) = each(
-    ("--cocoa human", "", no_move, "Amber"),
-    ("--amber chef --cocoa human", "", no_move, "Cocoa"),
-    ("--cocoa human", "ab bc ac ", for_good, "Cocoa"),
-    ("--cocoa human", "ab bc ac de undo ", for_good, "Cocoa"),
+  (arguments, input, answer, cook) = each(
+    ("--cocoa human", "undo", no_move, "Amber"),
+    ("--amber chef --cocoa human", "undo", no_move, "Cocoa"),
+    ("--cocoa human", "ab\nbc\nac\nundo", for_good, "Cocoa"),
+    ("--cocoa human", "ab\nbc\nac\nde\nundo\nundo", for_good, "Cocoa"),
 
     // In the first of these, only the computer's reply claims. In the second, only the person does.
-    ("--dots 9 --seed 3", "ab be ", for_good, "Amber"),
-    ("--dots 8 --cocoa apprentice --seed 3", "ab ac ", for_good, "Amber"),
+    ("--dots 9 --seed 3", "ab\nbe\nundo", for_good, "Amber"),
+    ("--dots 8 --cocoa apprentice --seed 3", "ab\nac\nundo", for_good, "Amber"),
   )
 
   prompt = "{cook}, join two dots from A to "
   with_program(() => {
-    lines = transcript(arguments, "{moves}undo".replace(" ", "\n")).lines().map(line => "{line}")
+    lines = transcript(arguments, input).lines().map(line => "{line}")
     [before, said, after, _] = lines.last_items(4) else panic("there are more lines than that")
     expect said == answer and before == after and after.starts_with(prompt)
   })
@@ -635,19 +643,20 @@ test "a refused undo prints one line, and the same cook is prompted again" with 
 
 test "a slip stands if the computer's reply to it claimed" with scenarios {
   with_program(() => {
-    typed = "ab cd ad undo board quit"
-    expect story("--seed 2", typed).last_items(3) == [
+    input = "ab\ncd\nad\nundo\nboard\nquit"
+    expect story("--seed 2", input).last_items(3) == [
       "Amber draws AD.",
       "Cocoa draws BD, and ABD sets hard! That claims 3 strands: AB AD BD.",
       for_good,
     ]
-    expect transcript("--seed 2", typed.replace(" ", "\n")).ends_with("Amber 0, Cocoa 3.\n")
+    expect transcript("--seed 2", input).ends_with("Amber 0, Cocoa 3.\n")
   })
 }
 
 test "a review leaves out the strands that were taken back" with scenarios {
   with_program(() => {
-    expect review_of("--dots 5 --cocoa human", "ab bc ac ad bd cd undo ae undo cd ae be").lines()
+    expect review_of("--dots 5 --cocoa human", "ab\nbc\nac\nad\nbd\ncd\nundo\nae\nundo\ncd\nae\nbe")
+        .lines()
       == [
         "",
         "Review, against best play:",
@@ -655,7 +664,7 @@ test "a review leaves out the strands that were taken back" with scenarios {
         "  Turn 4: Cocoa drew AD, but DE was better by 2.",
         "  Turn 5: Amber drew BD, but BE was better by 1.",
       ]
-    expect review_of("--dots 6 --cocoa human", "ab bc undo cd ef undo hint quit")
+    expect review_of("--dots 6 --cocoa human", "ab\nbc\nundo\ncd\nef\nundo\nhint\nquit")
       == "\nReview, against best play:\n  No mistakes.\n"
   })
 }
@@ -713,15 +722,15 @@ test "against the computer, a game goes on as if the strands taken back had neve
     ("Cocoa", "--amber chef --cocoa human"),
   )
 
-  var rng = random.new(seed), typed = ""
+  var rng = random.new(seed), input = ""
   for strand in shuffled_strands(dot_count, Int(seed % 1000)).first_items(12) {
-    typed.add("{strand} " + "undo ".repeat(rng.below(5) / 2))
+    input.add("{strand}\n" + "undo\n".repeat(rng.below(5) / 2))
   }
 
   arguments = "--dots {dot_count} {players} --seed {seed}"
   with_program(() => {
-    turns = lasting_turns(story(arguments, typed))
+    turns = lasting_turns(story(arguments, input))
     kept = turns.filter_map(turn => turn.strip_prefix("{person} draws ")?.first_bytes(2))
-    expect story(arguments, kept.join(" ")) == turns
+    expect story(arguments, kept.join("\n")) == turns
   })
 }
