@@ -24,15 +24,16 @@ test "two people play to the end, and see the hinges after each turn" with scena
   })
 }
 
-// The lines that follow the list of commands, with long lists unwrapped. This leaves out the
-// pictures, which have no lower-case letters or plus signs.
+// The lines that follow the title and the help, with long lists unwrapped and no pictures.
 fn spoken_lines(output: Str) -> List<Text> {
-  (_, some(play)) = output.cut_text("leave the game\n") else panic("a game opens with its rules")
-  unwrapped = play.replace("\n" + " ".repeat(14), " ")
-  unwrapped.lines()
-    .filter(line => line != line.upper_ascii() or line.contains("+"))
-    .map(line => "{line}")
+  lines = output.replace("\n" + " ".repeat(14), " ").lines().map(line => "{line}")
+  first_picture = lines.find_where(line => not line.is_empty() and not has_words(line))
+    else panic("a game opens with its sheet")
+  lines[first_picture..].filter(has_words)
 }
+
+// A picture has no lower-case letters, and none of the plus signs that begin the rows of `moves`.
+fn has_words(line: Str) -> Bool { line != line.upper_ascii() or line.contains("+") }
 
 test "every word of a whole game is what a plain referee would say" (dot_count: DotCount, seed: Int)
     with scenarios {

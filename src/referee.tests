@@ -17,10 +17,6 @@ pub type Referee {
 
 pub fn Referee.new(dot_count: DotCount) -> Referee {
   var referee = Referee { dot_count, framework: Framework(dot_count) }
-  if dot_count > 12 {
-    referee.said.push("On this many dots the picture can mislead, so trust the lists under it.")
-  }
-
   referee.show_position()
   referee
 }
