@@ -35,20 +35,50 @@ fn spoken_lines(output: Str) -> List<Text> {
 // A picture has no lower-case letters, and none of the plus signs that begin the rows of `moves`.
 fn has_words(line: Str) -> Bool { line != line.upper_ascii() or line.contains("+") }
 
-test "every word of a whole game is what a plain referee would say" (dot_count: DotCount, seed: Int)
-    with scenarios {
-  var referee = Referee(dot_count), rng = random.new(seed), input = ""
+type LineKind = draw | moves | preview | hint | undo
+
+// Two people type random lines until the game ends, and all that the program says has to be what
+// the plain referee does. Each line's kind is drawn from `kinds`, so a repeated one comes up more.
+fn check_every_word(dot_count: DotCount, seed: Int, kinds: [LineKind], has_review: Bool = false) {
+  var referee = Referee(dot_count), solved = Solved(), rng = random.new(seed), input = ""
   while not referee.is_done() {
     // Some of these are off the sheet, are already drawn, or name one dot twice.
     letters = min(dot_count + 1, 26)
     (one, other) = (rng.below(letters), rng.below(letters))
-    input.add("{name_of([one, other])}\n")
-    referee.hear(one, other)
+    match kinds[rng.below(kinds.size)] {
+      :draw => {
+        input.add("{name_of([one, other])}\n")
+        referee.hear(one, other)
+      }
+      :moves => {
+        input.add("moves\n")
+        referee.hear_moves()
+      }
+      :preview => {
+        input.add("try {name_of([one, other])}\n")
+        referee.hear_try(one, other)
+      }
+      :hint => {
+        input.add("hint\n")
+        referee.hear_hint(edit solved)
+      }
+      :undo => {
+        input.add("undo\n")
+        referee.hear_undo()
+      }
+    }
   }
 
+  if has_review { referee.give_review(edit solved) }
+  arguments = "--dots {dot_count} --cocoa human" + if has_review { " --review" } else { "" }
   with_program(() => {
-    expect spoken_lines(transcript("--dots {dot_count} --cocoa human", input)) == referee.said
+    expect spoken_lines(transcript(arguments, input)) == referee.said
   })
+}
+
+test "every word of a whole game is what a plain referee would say" (dot_count: DotCount, seed: Int)
+    with scenarios {
+  check_every_word(dot_count, seed, [:draw])
 }
 
 test "a line that draws nothing leaves the turn with the same cook" with scenarios {
@@ -311,34 +341,8 @@ test "every word from the coach is what a plain referee would say" (
   seed: Int,
 ) with scenarios {
   set_time_limit(120s)
-  var referee = Referee(dot_count), solved = Solved(), rng = random.new(seed), input = ""
-  while not referee.is_done() {
-    (one, other) = (rng.below(dot_count + 1), rng.below(dot_count + 1))
-    match rng.below(12) {
-      0 => {
-        input.add("moves\n")
-        referee.hear_moves()
-      }
-      1..=3 => {
-        input.add("try {name_of([one, other])}\n")
-        referee.hear_try(one, other)
-      }
-      4 => {
-        input.add("hint\n")
-        referee.hear_hint(edit solved)
-      }
-      else => {
-        input.add("{name_of([one, other])}\n")
-        referee.hear(one, other)
-      }
-    }
-  }
-
-  referee.give_review(edit solved)
-  with_program(() => {
-    output = transcript("--dots {dot_count} --cocoa human --review", input)
-    expect spoken_lines(output) == referee.said
-  })
+  questions: List<LineKind> = [:moves, :preview, :preview, :preview, :hint]
+  check_every_word(dot_count, seed, questions + List.filled(7, LineKind.draw), has_review: true)
 }
 
 // What --review adds to the end of a game. It must leave the rest as it was.
@@ -676,25 +680,14 @@ test "a game ends as soon as the sheet is rigid, so it's too late for undo" with
   })
 }
 
+// The plain referee draws the whole game again for each undo, which is slow in a long one.
+type ReplayedSheet = Int where 3 <= it <= 9
+
 test "every word of a game with take-backs is what a plain referee would say" (
-  dot_count: CoachedSheet,
+  dot_count: ReplayedSheet,
   seed: Int,
 ) with scenarios {
-  var referee = Referee(dot_count), rng = random.new(seed), input = ""
-  while not referee.is_done() {
-    if rng.below(3) == 0 {
-      input.add("undo\n")
-      referee.hear_undo()
-    } else {
-      (one, other) = (rng.below(dot_count + 1), rng.below(dot_count + 1))
-      input.add("{name_of([one, other])}\n")
-      referee.hear(one, other)
-    }
-  }
-
-  with_program(() => {
-    expect spoken_lines(transcript("--dots {dot_count} --cocoa human", input)) == referee.said
-  })
+  check_every_word(dot_count, seed, [:draw, :draw, :undo])
 }
 
 // The announcements of the strands that weren't taken back.
