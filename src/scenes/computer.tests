@@ -21,6 +21,20 @@ test "two computers finish a game, which its seed repeats" with scenarios {
   })
 }
 
+test "a seed gives the game that it always has" with scenarios {
+  with_program(() => {
+    output = transcript("--dots 6 --amber apprentice --cocoa master --seed 5 --review", "")
+    strands = output.lines().filter_map(line => line.cut_text(" draws ").1?.first_bytes(2))
+    expect strands.join(" ") == "AB AC BC DF EF DE AF AE CD"
+    expect output.lines().last_items(4) == [
+      "The cage is rigid: Amber 4, Cocoa 5. Cocoa wins!",
+      "",
+      "Review, against best play:",
+      "  Turn 5: Amber drew EF, but AE was better by 3.",
+    ]
+  })
+}
+
 // The search's own tests say how well it plays at each depth. No game on six dots lasts 15 turns.
 // Five dots are here because looking two and three turns ahead gave the same games on even sheets.
 test "an apprentice looks one turn ahead, a chef two, and a master to the end" with scenarios {

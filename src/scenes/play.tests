@@ -1,7 +1,7 @@
 // Drawing strands, from the first prompt to the last line.
 import server/scenarios { becomes_true, start_command }
 import ../dots { DotCount }
-import ../main { check_every_word, transcript, with_program }
+import ../main { check_every_word, spoken_lines, transcript, with_program }
 
 test "two people play to the end, and see the hinges after each turn" with scenarios {
   with_program(() => {
@@ -9,6 +9,63 @@ test "two people play to the end, and see the hinges after each turn" with scena
     expect output.contains("Cocoa draws BC. Nothing stiffens.\n")
     expect output.contains("  Hinge at B  AB, BC\n\nAmber, join two dots from A to C:\n")
     expect output.ends_with("The cage is rigid: Amber 3, Cocoa 0. Amber wins!\n")
+  })
+}
+
+test "a game can end in a tie" with scenarios {
+  with_program(() => {
+    output = transcript("--dots 6 --cocoa human", "ab\nbc\ncd\nad\nac\nbd\nae\nef\nbf\naf")
+    expect spoken_lines(output).last_items(4) == [
+      "Cocoa draws AF, and ABCDEF sets hard! That claims 5 strands: AE AF BD BF EF.",
+      "  Amber       5: AB AC AD BC CD",
+      "  Cocoa       5: AE AF BD BF EF",
+      "The cage is rigid: Amber 5, Cocoa 5. It's a tie.",
+    ]
+  })
+}
+
+test "a strand that locks two claimed pieces together claims only itself" with scenarios {
+  with_program(() => {
+    output = transcript("--dots 6 --cocoa human", "ac\nae\nce\nbd\nbe\nde\nad\nquit\n")
+    expect spoken_lines(output).last_items(9) == [
+      "Amber draws AD, and ABCDE sets hard! That claims 1 strand: AD.",
+      "  Amber       4: AC AD AE CE",
+      "  Cocoa       3: BD BE DE",
+      "  Unclaimed   0",
+      "  Pieces      ABCDE",
+      "  Hinges      none",
+      "  Bare dots   F",
+      "Cocoa, join two dots from A to F:",
+      "The cage is left unfinished: Amber 4, Cocoa 3.",
+    ]
+  })
+}
+
+test "one strand can claim a whole web, and its announcement is never wrapped" with scenarios {
+  (dot_count, input, announcement) = each(
+    (
+      6,
+      "ad\nae\naf\nbd\nbe\nbf\ncd\nce\ncf\nundo\n",
+      "Amber draws CF, and ABCDEF sets hard! That claims 9 strands: AD AE AF BD BE BF CD CE CF.",
+    ),
+    (
+      11,
+      "ac\nbc\nad\nbd\nae\nbe\naf\nbf\nag\nbg\nah\nbh\nai\nbi\naj\nbj\nak\nbk\nab\n",
+      "Amber draws AB, and ABCDEFGHIJK sets hard! That claims 19 strands: "
+        + "AB AC AD AE AF AG AH AI AJ AK BC BD BE BF BG BH BI BJ BK.",
+    ),
+  )
+
+  with_program(() => {
+    output = transcript("--dots {dot_count} --cocoa human", input)
+    expect output.contains("\n{announcement}\n") and output.ends_with(", Cocoa 0. Amber wins!\n")
+  })
+}
+
+test "lines may be set out loosely, and none is read after exit" with scenarios {
+  with_program(() => {
+    expect transcript("-n 5 --cocoa human", "A-B\r\nc, d\r\n\r\n\tb c\r\nExit\r\nac\r\n")
+      == transcript("--dots 5 --cocoa human", "ab\ncd\nboard\nbc\n")
   })
 }
 
