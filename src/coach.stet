@@ -1,17 +1,12 @@
 // The coach says what moves would lead to, by playing them on copies of the game.
 import ./dots { Strand }
-import ./game { Cook, Game, Turn, played }
+import ./game { Cook, Game, Turn, is_turn, played, points }
 import ./search
 
 // What a move would claim, and the most that the other cook could claim on the next turn.
 pub data Forecast { strand: Strand, claims: Int, risk: Int }
 
 pub fn Forecast.net(self) -> Int { @claims - @risk }
-
-// What the cook to move would add to their score by this move.
-spec fn points(game: Game, strand: Strand) -> Int {
-  played(game, strand).score(game.to_move) - game.score(game.to_move)
-}
 
 // No move would score more than this, and unless it's 0, some move would score it.
 spec fn is_most_points(game: Game, most: Int) -> Bool {
@@ -59,20 +54,13 @@ pub fn preview(game: Game, strand: Strand) -> Preview {
     :nothing_to_claim | :game_over => is_most_points(played(game, strand), 0)
   }
 
-  (turn, after) = suppose(game, strand)
+  (turn, after) = game.suppose(strand)
   reply: Reply = match strongest_turn(after) {
     some(next) => :strongest(next)
     none => if after.is_over() { :game_over } else { :nothing_to_claim }
   }
 
   Preview { turn, reply }
-}
-
-// The referee would accept the turn's strand, and report just this.
-spec fn is_turn(game: Game, turn: Turn) -> Bool {
-  var after = copy game
-  real = after.play(turn.strand) catch _ { return false }
-  real == turn
 }
 
 // The turn claims something, no other claims more, and it's the first alphabetically of its equals.
@@ -107,7 +95,7 @@ fn strongest_turn(game: Game) -> Turn? {
       most == 0
     }
 
-    (turn, _) = suppose(game, strand)
+    (turn, _) = game.suppose(strand)
     if turn.claimed.size > most {
       most = turn.claimed.size
       strongest = turn
@@ -131,7 +119,7 @@ fn worth(game: Game, strand: Strand) -> Int {
 
   match horizon(game) {
     :whole_game => {
-      (turn, after) = suppose(game, strand)
+      (turn, after) = game.suppose(strand)
       after.score(turn.cook) - after.score(turn.cook.rival()) - search.best_gain(after)
     }
     :two_turns => forecast(game, strand).net()
@@ -195,13 +183,13 @@ spec fn is_no_better(game: Game, strand: Strand, best: Hint) -> Bool {
 fn nets_at_most(game: Game, strand: Strand, limit: Int, edit replies: List<Strand>) -> Bool {
   claim if result { is_held_to(game, strand, limit) }
 
-  (turn, after) = suppose(game, strand)
+  (turn, after) = game.suppose(strand)
   excess = turn.claimed.size - limit
   if excess <= 0 { return true }
 
   for at in 0..replies.size {
     reply = replies[at]
-    if after.refusal(reply) is none and suppose(after, reply).0.claimed.size >= excess {
+    if after.refusal(reply) is none and after.suppose(reply).0.claimed.size >= excess {
       replies.swap(0, at)
       return true
     }
@@ -219,7 +207,7 @@ pub fn review(game: Game) -> List<Misstep> {
   for at, drawn in game.drawn {
     best = hint(replay)
     margin = best.worth - worth(replay, drawn.strand)
-    (turn, after) = suppose(replay, drawn.strand)
+    (turn, after) = replay.suppose(drawn.strand)
     if margin > 0 {
       missteps.push(Misstep {
         turn_number: at + 1,
@@ -234,15 +222,4 @@ pub fn review(game: Game) -> List<Misstep> {
   }
 
   missteps
-}
-
-// The turn that a legal move would be, and the game after it.
-fn suppose(game: Game, strand: Strand) -> (Turn, Game) {
-  claim result.0.strand == strand and is_turn(game, result.0)
-  claim result.0.claimed.size == points(game, strand)
-  claim identical(result.1, played(game, strand))
-
-  var after = copy game
-  turn = after.play(strand) catch _ { panic("the referee allowed this move") }
-  (turn, after)
 }

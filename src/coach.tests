@@ -13,7 +13,7 @@ fn check_onward(game: Game, referee: Referee, edit seen: Set<Text>, edit solved:
   expect (best.strand, best.worth) == referee.best_move(edit solved)
   for strand in referee.legal() {
     expect worth(game, strand) == referee.worth_of(strand, edit solved)
-    check_onward(suppose(game, strand).1, referee.after(strand), edit seen, edit solved)
+    check_onward(game.suppose(strand).1, referee.after(strand), edit seen, edit solved)
   }
 }
 
@@ -28,7 +28,7 @@ test "in every position on up to 7 dots, each move's worth is what trying every 
 fn worst_finish(game: Game, cook: Cook) -> Int {
   if game.is_over() { return game.lead(cook) }
 
-  finishes = followed_moves(game, cook).map(strand => worst_finish(suppose(game, strand).1, cook))
+  finishes = followed_moves(game, cook).map(strand => worst_finish(game.suppose(strand).1, cook))
   finishes.min() else panic("a move is left")
 }
 
@@ -60,7 +60,7 @@ fn worst_finish_by_shape(game: Game, referee: Referee, cook: Cook, edit gains: S
   if gains.get(referee.shape()) is some(gain) { return game.lead(cook) + gain }
 
   finishes = followed_moves(game, cook).map(strand => {
-    worst_finish_by_shape(suppose(game, strand).1, referee.after(strand), cook, edit gains)
+    worst_finish_by_shape(game.suppose(strand).1, referee.after(strand), cook, edit gains)
   })
 
   worst = finishes.min() else panic("a move is left")

@@ -172,11 +172,35 @@ pub fn Game.play(edit self, strand: Strand) -> Turn {
   Turn { cook, strand, effect, claimed }
 }
 
+// Plays a legal move on a copy. Returns the turn that it would be, and the game after it. The
+// master's search spends most of its time here.
+pub fn Game.suppose(self, strand: Strand) -> (Turn, Game) {
+  claim result.0.strand == strand and is_turn(self, result.0)
+  claim result.0.claimed.size == points(self, strand)
+  claim identical(result.1, played(self, strand))
+
+  var after = copy self
+  turn = after.play(strand) catch _ { panic("the referee allowed this move") }
+  (turn, after)
+}
+
 // The game as the referee would leave it after this move.
 pub spec fn played(game: Game, strand: Strand) -> Game {
   var after = copy game
   _ = after.play(strand) catch _ { return game }
   after
+}
+
+// What the cook to move would add to their score by this move.
+pub spec fn points(game: Game, strand: Strand) -> Int {
+  played(game, strand).score(game.to_move) - game.score(game.to_move)
+}
+
+// The referee would accept the turn's strand, and report just this.
+pub spec fn is_turn(game: Game, turn: Turn) -> Bool {
+  var after = copy game
+  real = after.play(turn.strand) catch _ { return false }
+  real == turn
 }
 
 spec fn Game.is_claimed(self, strand: Strand) -> Bool {

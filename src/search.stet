@@ -1,7 +1,7 @@
 // Chooses a move for the computer, by an alpha-beta search that plays by the referee's own rules.
 import random { Rng }
 import ./dots { DotSet, Strand, all_strands, max_dots }
-import ./game { Game, played }
+import ./game { Game, played, points }
 
 // A strand, and the net number of strands that it wins over the turns that were searched.
 data Choice { strand: Strand, gain: Int }
@@ -80,14 +80,11 @@ fn Search.try_moves(edit self, game: Game) -> List<Trial> {
 
   // What the search counts as a gain is what the cook would really score.
   claim every trial in result { identical(trial.after, played(game, trial.strand)) }
-  claim every trial in result {
-    trial.claims == trial.after.score(game.to_move) - game.score(game.to_move)
-  }
+  claim every trial in result { trial.claims == points(game, trial.strand) }
 
   var trials = List<Trial>()
   for strand in distinct_moves(game, @strands) {
-    var after = copy game
-    turn = after.play(strand) catch _ { panic("the referee allowed this move") }
+    (turn, after) = game.suppose(strand)
     trials.push(Trial { strand, claims: turn.claimed.size, after })
   }
 
