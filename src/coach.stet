@@ -6,6 +6,7 @@ import ./search
 // What a move would claim, and the most that the other cook could claim on the next turn.
 pub data Forecast { strand: Strand, claims: Int, risk: Int }
 
+// A move's net is its claim minus its risk.
 pub fn Forecast.net(self) -> Int { @claims - @risk }
 
 // No move would score more than this, and unless it's 0, some move would score it.
@@ -112,16 +113,15 @@ pub fn horizon(game: Game) -> Horizon {
   if game.dot_count <= 7 { :whole_game } else { :two_turns }
 }
 
-// The mover's final lead with best play, or on a large sheet, the move's claim minus its risk.
+// The sheets on which the coach goes by net. This checks `horizon`, so it mustn't call it.
+spec fn is_large_sheet(game: Game) -> Bool { game.dot_count > 7 }
+
 fn worth(game: Game, strand: Strand) -> Int {
   require game.refusal(strand) is none
-  claim if game.dot_count > 7 { is_net(game, strand, result) }
+  claim if is_large_sheet(game) { is_net(game, strand, result) }
 
   match horizon(game) {
-    :whole_game => {
-      (turn, after) = game.suppose(strand)
-      after.score(turn.cook) - after.score(turn.cook.rival()) - search.best_gain(after)
-    }
+    :whole_game => final_lead(game, strand)
     :two_turns => forecast(game, strand).net()
   }
 }
@@ -144,32 +144,52 @@ pub data Hint { strand: Strand, worth: Int }
 pub fn hint(game: Game) -> Hint {
   require not game.is_over()
   claim game.refusal(result.strand) is none
-  claim if game.dot_count > 7 {
-    is_net(game, result.strand, result.worth) and every other: Strand {
-      if game.refusal(other) is none { is_no_better(game, other, result) }
-    }
+  claim if is_large_sheet(game) { is_best_net(game, result) }
+
+  match horizon(game) {
+    :whole_game => hint_by_final_lead(game)
+    :two_turns => hint_by_net(game)
   }
+}
+
+fn hint_by_final_lead(game: Game) -> Hint {
+  claim game.refusal(result.strand) is none
+
+  candidates = game.legal_moves().map(strand => Hint { strand, worth: final_lead(game, strand) })
+  candidates.max_by(candidate => candidate.worth) else panic("a move is left")
+}
+
+// How far the mover ends up ahead after this move, with best play.
+fn final_lead(game: Game, strand: Strand) -> Int {
+  (turn, after) = game.suppose(strand)
+  after.score(turn.cook) - after.score(turn.cook.rival()) - search.best_gain(after)
+}
+
+fn hint_by_net(game: Game) -> Hint {
+  claim game.refusal(result.strand) is none and is_best_net(game, result)
 
   moves = game.legal_moves()
-  var best = Hint { strand: moves[0], worth: worth(game, moves[0]) }
+  var best = Hint { strand: moves[0], worth: forecast(game, moves[0]).net() }
   var replies = copy moves
   for at in 1..moves.size {
-    invariant moves[..at].has(best.strand)
-    invariant if game.dot_count > 7 { is_net(game, best.strand, best.worth) }
-    invariant if game.dot_count > 7 {
-      every done in 0..at { is_no_better(game, moves[done], best) }
-    }
+    invariant moves[..at].has(best.strand) and is_net(game, best.strand, best.worth)
+    invariant every done in 0..at { is_no_better(game, moves[done], best) }
 
     strand = moves[at]
-    if horizon(game) is :two_turns and nets_at_most(game, strand, best.worth, edit replies) {
-      continue
-    }
+    if nets_at_most(game, strand, best.worth, edit replies) { continue }
 
-    candidate = Hint { strand, worth: worth(game, strand) }
-    if candidate.worth > best.worth { best = candidate }
+    net = forecast(game, strand).net()
+    if net > best.worth { best = Hint { strand, worth: net } }
   }
 
   best
+}
+
+// The hint's worth is its move's net, and no legal move is better.
+spec fn is_best_net(game: Game, best: Hint) -> Bool {
+  is_net(game, best.strand, best.worth) and every other: Strand {
+    if game.refusal(other) is none { is_no_better(game, other, best) }
+  }
 }
 
 // The move nets no more than the hint's, and less if it's earlier in the alphabet.
