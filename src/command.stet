@@ -3,7 +3,8 @@ import ./dots { Dot, Strand }
 
 pub type Command = draw(Strand) | moves | preview(Strand) | hint | undo | board | help | quit
 
-pub type Mistake = unknown | same_dot
+// Why a line is mistyped.
+pub type Typo = unknown | same_dot
 
 const separators = ascii_set(" \t-,")
 
@@ -23,8 +24,8 @@ pub fn parse(line: [u8]) -> Command {
 }
 
 fn parse_strand(lower_case: [u8]) -> Strand {
-  [one, other] = lower_case.filter(byte => not separators.has(byte)) else fail Mistake.unknown
-  Strand.between(parse_dot(one), parse_dot(other)) else fail Mistake.same_dot
+  [one, other] = lower_case.filter(byte => not separators.has(byte)) else fail Typo.unknown
+  Strand.between(parse_dot(one), parse_dot(other)) else fail Typo.same_dot
 }
 
-fn parse_dot(letter: u8) -> Dot { Dot.of(Int(letter) - Int('a')) else fail Mistake.unknown }
+fn parse_dot(letter: u8) -> Dot { Dot.of(Int(letter) - Int('a')) else fail Typo.unknown }

@@ -6,7 +6,7 @@ test "a strand can be typed as it's shown" (strand: Strand) {
   expect parse("{strand}") == :draw(strand)
 }
 
-test "anything else is a mistake" {
+test "anything else is a typo" {
   expect parse(each("a", "q", "abc", "a1", "1 2", "a[", "`a", "é", "--")) fails :unknown
   expect parse("a A") fails :same_dot
 }

@@ -26,7 +26,8 @@ spec fn leads_to(earlier: Game, later: Game) -> Bool {
       or any at in count..later.drawn.size { later.drawn[at].owner is not none })
 }
 
-pub data Move { cook: Cook, strand: Strand }
+// A strand that was taken back, and the cook who had drawn it.
+pub data TakenBack { cook: Cook, strand: Strand }
 
 pub type UndoRefusal = no_move | claimed
 
@@ -56,7 +57,7 @@ pub fn Duel.think(edit self, turns: Int) -> Turn {
 }
 
 // Takes back a person's last move and any reply by the computer. Returns them, newest first.
-pub fn Duel.undo(edit self) -> List<Move> {
+pub fn Duel.undo(edit self) -> List<TakenBack> {
   // An undo that takes nothing back changes nothing.
   claim if fails { identical(self, old self) }
   claim (fails UndoRefusal.no_move) == (old @checkpoints).is_empty()
@@ -85,23 +86,23 @@ pub fn Duel.undo(edit self) -> List<Move> {
   // Claims are for good, and a move that claims anything claims its own strand.
   if since.any(each => each.owner is not none) { fail UndoRefusal.claimed }
 
-  var moves = List<Move>(), cook = @game.to_move
+  var taken_back = List<TakenBack>(), cook = @game.to_move
   for each in reverse since {
     cook = cook.rival()
-    moves.push(Move { cook, strand: each.strand })
+    taken_back.push(TakenBack { cook, strand: each.strand })
   }
 
   @game = before.game
   @rng = before.rng
   _ = @checkpoints.pop()
-  moves
+  taken_back
 }
 
 spec fn is_unclaimed_from(game: Game, first: Int) -> Bool {
   every at, each in game.drawn { at < first or each.owner is none }
 }
 
-spec fn Move.is_at(self, game: Game, at: Int) -> Bool {
+spec fn TakenBack.is_at(self, game: Game, at: Int) -> Bool {
   0 <= at < game.drawn.size
     and @strand == game.drawn[at].strand
     and (@cook is :amber) == (at % 2 == 0)

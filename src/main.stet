@@ -24,8 +24,6 @@ spec fn is_all_delivered() -> Bool {
 
 type Player = human | apprentice | chef | master
 
-const whole_game = Int.max_value()
-
 // The Caramel Cage: join dots with strands, and claim each group that you stop from flexing.
 data Options {
   dots: DotCount = 7,      // how many dots are on the sheet
@@ -51,7 +49,7 @@ fn Session.next_action(edit self, player: Player) -> Action? {
     :human => @ask()
     :apprentice => :think(turns: 1)
     :chef => :think(turns: 2)
-    :master => :think(turns: whole_game)
+    :master => :think(turns: search.unlimited_turns)
   }
 }
 
@@ -64,8 +62,8 @@ fn Session.ask(edit self) -> Action? {
   loop {
     Console.print(report.prompt(game))
     line = try @input.read_line()
-    typed = command.parse(line) catch mistake {
-      Console.print(report.mistake(mistake))
+    typed = command.parse(line) catch typo {
+      Console.print(report.typo(typo))
       continue
     }
 

@@ -1,9 +1,9 @@
 // The words that the referee says.
 import unicode/wrapping
-import ./coach { Forecast, Hint, Misstep, Preview }
-import ./command { Mistake }
+import ./coach { Forecast, Hint, Mistake, Preview }
+import ./command { Typo }
 import ./dots { DotCount, DotSet, Strand, letter }
-import ./duel { Move, UndoRefusal }
+import ./duel { TakenBack, UndoRefusal }
 import ./game { Cook, Game, Refusal, Turn }
 import ./picture
 
@@ -109,12 +109,12 @@ pub fn refusal(game: Game, strand: Strand, reason: Refusal) -> Text {
   }
 }
 
-pub table mistake(kind: Mistake) -> Str {
+pub table typo(kind: Typo) -> Str {
   :unknown  => "Type two dots, such as A C, or type help."
   :same_dot => "A strand needs two different dots."
 }
 
-pub fn take_back(undone: [Move]) -> Text {
+pub fn take_back(undone: [TakenBack]) -> Text {
   undone.map(each => "{each.cook.title} takes back {each.strand}.").join("\n")
 }
 
@@ -170,19 +170,19 @@ pub fn hint(game: Game, best: Hint) -> Text {
 }
 
 // Only what was worked out to the end of the game is stated as a fact.
-pub fn review(game: Game, missteps: [Misstep]) -> Text {
+pub fn review(game: Game, mistakes: [Mistake]) -> Text {
   (heading, verb, nothing_found) = match coach.horizon(game) {
     :whole_game => ("Review, against best play:", "was", "No mistakes.")
     :two_turns =>
       ("Review, looking only two turns ahead:", "looked", "No other move looked better.")
   }
 
-  if missteps.is_empty() { return "{heading}\n  {nothing_found}" }
-  lines = missteps.map(made => misstep(made, verb)).join("\n")
+  if mistakes.is_empty() { return "{heading}\n  {nothing_found}" }
+  lines = mistakes.map(made => mistake(made, verb)).join("\n")
   "{heading}\n{lines}"
 }
 
-fn misstep(made: Misstep, verb: Str) -> Text {
+fn mistake(made: Mistake, verb: Str) -> Text {
   "  Turn {made.turn_number}: {made.cook.title} drew {made.drew}, "
     + "but {made.better} {verb} better by {made.margin}."
 }

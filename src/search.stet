@@ -15,6 +15,9 @@ const unbeatable = max_dots * max_dots
 // Counting trials, and not time, makes a seed give the same game on every machine.
 const trials_per_move = 1_000_000
 
+// Given this many turns to look ahead, only the end of the game or of its trials stops a search.
+pub const unlimited_turns = Int.max_value()
+
 type Search { strands: List<Strand>, trials_left: Int }
 type OutOfTrials {}
 

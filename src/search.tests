@@ -32,7 +32,11 @@ test "it plays an ending perfectly" {
   seed = each(0..10)
   var game = Game(6), rng = random.new(seed)
   for strand in shuffled_strands(6, seed)[..6] { _ = game.play(strand) }
-  expect plain_gain(game, choose(game, 99, edit rng), 99) == plain_best(game, 99)
+  chosen = choose(game, unlimited_turns, edit rng)
+
+  // The plain search has a depth of its own, which no game can outlast.
+  depth = all_strands(6).size
+  expect plain_gain(game, chosen, depth) == plain_best(game, depth)
 }
 
 test "looking two turns ahead finds the only harmless move" (seed: Int) {
@@ -44,7 +48,7 @@ test "a search that runs out of trials still plays legal moves to the end" {
   var game = Game(each(3, 8, 26)), rng = random.new(1)
   trials = each(0, 500)
   while not game.is_over() {
-    strand = choose(game, 99, edit rng, trials)
+    strand = choose(game, unlimited_turns, edit rng, trials)
     expect game.refusal(strand) is none
     _ = game.play(strand)
   }
@@ -56,6 +60,6 @@ test "best play on both sides gives Amber the known margin" {
   set_time_limit(120s)
   (dot_count, margin) = each((3, 3), (4, -1), (5, -3), (6, 2), (7, 4))
   var game = Game(dot_count), rng = random.new(1)
-  while not game.is_over() { _ = game.play(choose(game, 99, edit rng)) }
+  while not game.is_over() { _ = game.play(choose(game, unlimited_turns, edit rng)) }
   expect game.score(:amber) - game.score(:cocoa) == margin
 }

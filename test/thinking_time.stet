@@ -12,7 +12,7 @@ const max_slowdown = 7.0
 fn nanoseconds_to_choose(game: Game) -> Int {
   var rng = random.new(1)
   start = unix.Process.read_clock(:thread)
-  _ = search.choose(game, Int.max_value(), edit rng, trials: 10_000)
+  _ = search.choose(game, search.unlimited_turns, edit rng, trials: 10_000)
   unix.Process.read_clock(:thread) - start
 }
 
