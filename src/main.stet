@@ -24,6 +24,9 @@ spec fn is_all_delivered() -> Bool {
 
 type Player = human | apprentice | chef | master
 
+// The comments on `Options` and its fields are the text of `--help`, so rewording one changes what
+// the program prints. The blank line keeps this comment out of it.
+
 // The Caramel Cage: join dots with strands, and claim each group that you stop from flexing.
 data Options {
   dots: DotCount = 7,      // how many dots are on the sheet
@@ -35,9 +38,41 @@ data Options {
 
 Options is cli.Cli { dots as "-n --dots", amber as "--amber", cocoa as "--cocoa" }
 
-type Session { duel: Duel, input: io.Reader, in_color: Bool }
+type Session { options: Options, duel: Duel, input: io.Reader, in_color: Bool }
 
 type Action = draw(Strand) | think(turns: Int) | undo
+
+fn Session.new(take options: Options) -> Session {
+  Session {
+    options,
+    duel: Duel(options.dots, random.new(options.seed else Random.bytes(8).load_le64(0))),
+    input: io.stdin(),
+    in_color: terminal.palette(:output) is :ansi16 | :ansi256 | :true_color,
+  }
+}
+
+fn Session.introduce(self) {
+  Console.print(
+    "THE CARAMEL CAGE: Amber ({@options.amber.name}) against Cocoa ({@options.cocoa.name})"
+  )
+  Console.print("\n{report.help(@options.dots)}")
+  @show_board()
+}
+
+// Plays until the sheet is rigid, or a person leaves.
+fn Session.play(edit self) {
+  while not @duel.game.is_over() {
+    player = if @duel.game.to_move is :amber { @options.amber } else { @options.cocoa }
+    action = @next_action(player) else break
+    match action {
+      :draw(strand) => @draw(strand)
+      :think(turns) => @think(turns)
+      :undo => @undo()
+    }
+  }
+
+  Console.print(report.ending(@duel.game))
+}
 
 // Returns none if a person quits, or the input ends.
 fn Session.next_action(edit self, player: Player) -> Action? {
@@ -68,15 +103,11 @@ fn Session.ask(edit self) -> Action? {
     }
 
     match typed {
-      :draw(strand) => {
-        reason = game.refusal(strand) else return :draw(strand)
+      :draw(strand) | :preview(strand) if game.refusal(strand) is some(reason) =>
         Console.print(report.refusal(game, strand, reason))
-      }
+      :draw(strand) => return :draw(strand)
       :moves => Console.print(report.moves(game.to_move, coach.forecasts(game)))
-      :preview(strand) => Console.print(match game.refusal(strand) {
-        some(reason) => report.refusal(game, strand, reason)
-        none => report.preview(coach.preview(game, strand))
-      })
+      :preview(strand) => Console.print(report.preview(coach.preview(game, strand)))
       :hint => {
         deliver_output()
         Console.print(report.hint(game, coach.hint(game)))
@@ -87,6 +118,32 @@ fn Session.ask(edit self) -> Action? {
       :quit => return none
     }
   }
+}
+
+fn Session.draw(edit self, strand: Strand) {
+  Console.print(report.turn(@duel.draw(strand)))
+  @show_board()
+}
+
+fn Session.think(edit self, turns: Int) {
+  deliver_output()
+  Console.print(report.turn(@duel.think(turns)))
+  @show_board()
+}
+
+fn Session.undo(edit self) {
+  undone = @duel.undo() catch reason {
+    Console.print(report.undo_refusal(reason))
+    return
+  }
+
+  Console.print(report.take_back(undone))
+  @show_board()
+}
+
+fn Session.review(self) {
+  deliver_output()
+  Console.print("\n{report.review(@duel.game, coach.review(@duel.game))}")
 }
 
 fn Session.show_board(self) {
@@ -101,44 +158,10 @@ fn run(options: Options) {
   // A game prints in just the one way that `is_all_delivered` knows of.
   claim never uses Console.print except [Console.print]
 
-  var session = Session {
-    duel: Duel(options.dots, random.new(options.seed else Random.bytes(8).load_le64(0))),
-    input: io.stdin(),
-    in_color: terminal.palette(:output) is :ansi16 | :ansi256 | :true_color,
-  }
-
-  Console.print(
-    "THE CARAMEL CAGE: Amber ({options.amber.name}) against Cocoa ({options.cocoa.name})"
-  )
-  Console.print("\n{report.help(options.dots)}")
-  session.show_board()
-  while not session.duel.game.is_over() {
-    player = if session.duel.game.to_move is :amber { options.amber } else { options.cocoa }
-    action = session.next_action(player) else break
-    Console.print(match action {
-      :draw(strand) => report.turn(session.duel.draw(strand))
-      :think(turns) => {
-        deliver_output()
-        report.turn(session.duel.think(turns))
-      }
-      :undo => {
-        undone = session.duel.undo() catch reason {
-          Console.print(report.undo_refusal(reason))
-          continue
-        }
-
-        report.take_back(undone)
-      }
-    })
-
-    session.show_board()
-  }
-
-  Console.print(report.ending(session.duel.game))
-  if options.review {
-    deliver_output()
-    Console.print("\n{report.review(session.duel.game, coach.review(session.duel.game))}")
-  }
+  var session = Session(options)
+  session.introduce()
+  session.play()
+  if options.review { session.review() }
 }
 
 fn main() -> u8 {
