@@ -126,6 +126,8 @@ fn Session.draw(edit self, strand: Strand) {
 }
 
 fn Session.think(edit self, turns: Int) {
+  require not @duel.game.is_over()
+
   deliver_output()
   Console.print(report.turn(@duel.think(turns)))
   @show_board()
