@@ -1,29 +1,18 @@
 // No review may take more than a few seconds, and each one asks for a hint at every turn. This
 // compares the slowest reviews that are known with `moves` on the largest empty sheet, which tries
-// every reply to every move and takes about a hundredth of a second. It's in CPU time, so that it
-// suits any machine.
-import unix
+// every reply to every move and takes about a hundredth of a second.
 import /src/coach
 import /src/dots { DotCount, Strand, all_strands, max_dots }
 import /src/game { Game }
+import ./timing
 
 const max_ratio = 300.0  // That's three seconds, and the slowest review takes about one.
 
-// The best of a few tries leaves out the machine's other work.
-fn nanoseconds_for(work: fn()) -> Int {
-  var least = Int.max_value()
-  for _ in 0..3 {
-    start = unix.Process.read_clock(:thread)
-    work()
-    least = min(least, unix.Process.read_clock(:thread) - start)
-  }
-
-  least
-}
-
 fn is_quick(game: Game) -> Bool {
-  listing = nanoseconds_for(() => { _ = coach.forecasts(Game(max_dots)) })
-  ratio = F64(nanoseconds_for(() => { _ = coach.review(game) })) / F64(listing)
+  ratio = timing.ratio(() => { _ = coach.review(game) }, baseline: () => {
+    _ = coach.forecasts(Game(max_dots))
+  })
+
   Console.print("{game.dot_count} dots, {game.drawn.size} strands: {ratio.to_fixed(1)} times")
   ratio <= max_ratio
 }

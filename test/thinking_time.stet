@@ -1,30 +1,22 @@
 // The master stops after a count of trials, so it's only as quick as its slowest trials are. This
-// compares them with those of the opening move, in CPU time, so that it suits any machine.
+// compares them with those of the opening move.
 import random
-import unix
 import /src/dots { DotCount, all_strands, max_dots }
 import /src/game { Game }
 import /src/search
+import ./timing
 
 // Each trial copies the game, which makes the last ones about four times as slow as the first.
 const max_slowdown = 7.0
 
-fn nanoseconds_to_choose(game: Game) -> Int {
+fn think(game: Game) {
   var rng = random.new(1)
-  start = unix.Process.read_clock(:thread)
   _ = search.choose(game, search.unlimited_turns, edit rng, trials: 10_000)
-  unix.Process.read_clock(:thread) - start
 }
 
-// The best of a few tries leaves out the machine's other work.
 fn is_quick(game: Game) -> Bool {
-  var opening = Int.max_value(), later = Int.max_value()
-  for _ in 0..3 {
-    opening = min(opening, nanoseconds_to_choose(Game(game.dot_count)))
-    later = min(later, nanoseconds_to_choose(game))
-  }
-
-  slowdown = F64(later) / F64(opening)
+  opening = Game(game.dot_count)
+  slowdown = timing.ratio(() => think(game), baseline: () => think(opening))
   Console.print("{game.dot_count} dots, {game.drawn.size} strands: {slowdown.to_fixed(1)} times")
   slowdown <= max_slowdown
 }

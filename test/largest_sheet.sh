@@ -1,5 +1,5 @@
 #!/bin/sh
-# Plays whole games through the built program, $PROGRAM. It runs in an empty folder.
+# Plays whole games on the largest sheet through the built program, $PROGRAM, in an empty folder.
 set -e
 
 # The longest game: all 300 strands among A to Y, and then two that fix Z.
