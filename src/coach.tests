@@ -1,5 +1,5 @@
 import ./dots { DotCount }
-import ./helpers { shuffled_strands }
+import ./helpers { SmallSheet, known_margins, shuffled_strands }
 import ./referee { Referee, Solved }
 
 fn Game.lead(self, cook: Cook) -> Int { @score(cook) - @score(cook.rival()) }
@@ -36,8 +36,6 @@ fn followed_moves(game: Game, cook: Cook) -> List<Strand> {
   if game.to_move == cook { [hint(game).strand] } else { game.legal_moves() }
 }
 
-type SmallSheet = Int where 3 <= it <= 7
-
 test "following every hint ends as well as the first said, against every line of play" (
   dot_count: SmallSheet,
   seed: Int,
@@ -70,7 +68,7 @@ fn worst_finish_by_shape(game: Game, referee: Referee, cook: Cook, edit gains: S
 
 test "following every hint from the start gives the known margin, whatever the other cook does" {
   set_time_limit(120s)
-  (dot_count, margin) = each((3, 3), (4, -1), (5, -3), (6, 2), (7, 4))
+  (dot_count, margin) = each(known_margins)
   (cook, promised) = each((Cook.amber, margin), (Cook.cocoa, -margin))
   var gains = Solved()
   expect worst_finish_by_shape(Game(dot_count), Referee(dot_count), cook, edit gains) == promised

@@ -17,7 +17,7 @@ fn effect_of(name: Str, after: Str) -> Text {
   }
 }
 
-fn names_of(pieces: [DotSet]) -> Text { pieces.map(piece => "{piece}").sorted().join(" ") }
+fn piece_names(pieces: [DotSet]) -> Text { pieces.map(piece => "{piece}").sorted().join(" ") }
 
 test "a triangle is rigid" { expect effect_of("AC", after: "AB BC") == "ABC" }
 
@@ -29,7 +29,7 @@ test "a four-sided frame wobbles until it has a diagonal, and needs only one" {
 
 test "a web with no triangle turns rigid through one strand" {
   web = "AD AE AF BD BE BF CD CE"
-  expect names_of(lattice_of(web).pieces) == web
+  expect piece_names(lattice_of(web).pieces) == web
   expect effect_of("CF", after: web) == "ABCDEF"
 }
 
@@ -37,12 +37,12 @@ test "two pieces are locked by three strands, unless those meet at one dot" {
   triangles = "AB BC AC DE EF DF"
   expect effect_of("BE", after: "{triangles} AD") == "loose"
   expect effect_of("CF", after: "{triangles} AD BE") == "ABCDEF"
-  expect names_of(lattice_of("{triangles} AD AE AF").pieces) == "ABC ADEF"
+  expect piece_names(lattice_of("{triangles} AD AE AF").pieces) == "ABC ADEF"
 }
 
 test "pieces hinge at the dots that they share" {
   hinges = lattice_of("AB BC AC CD DE CE CF FZ XY").hinges()
-  expect hinges.map(hinge => "{hinge.dot}: {names_of(hinge.pieces)}")
+  expect hinges.map(hinge => "{hinge.dot}: {piece_names(hinge.pieces)}")
     == ["2: ABC CDE CF", "5: CF FZ"]
 }
 
@@ -51,7 +51,7 @@ fn add_to_both(edit lattice: Lattice, edit framework: Framework, strand: Strand)
   framework.add(strand)
   effect = lattice.add(strand)
   expect (effect is :redundant) == was_held
-  expect names_of(lattice.pieces) == framework.piece_names().join(" ")
+  expect piece_names(lattice.pieces) == framework.piece_names().join(" ")
 }
 
 // Tries every subset of the remaining strands, and returns how many there were.

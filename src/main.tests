@@ -1,7 +1,7 @@
 // Helpers for running the real main on a simulated machine. The tests that do so are in scenes/,
 // with a file for each subject.
 import server/scenarios { run_command }
-import ./referee { Referee, Solved, name_of }
+import ./referee { Referee, Solved, letters_of }
 
 pub fn with_program(scene: fn()) { scenarios.run(main, autostart: false, scene) }
 
@@ -48,7 +48,7 @@ pub fn check_every_word(
     (one, other) = (rng.below(letters), rng.below(letters))
     match kinds[rng.below(kinds.size)] {
       :draw => {
-        input.add("{name_of([one, other])}\n")
+        input.add("{letters_of([one, other])}\n")
         referee.hear(one, other)
       }
       :moves => {
@@ -56,7 +56,7 @@ pub fn check_every_word(
         referee.hear_moves()
       }
       :preview => {
-        input.add("try {name_of([one, other])}\n")
+        input.add("try {letters_of([one, other])}\n")
         referee.hear_try(one, other)
       }
       :hint => {

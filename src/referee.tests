@@ -23,7 +23,7 @@ pub fn Referee.new(dot_count: DotCount) -> Referee {
 
 pub fn Referee.is_done(self) -> Bool { @framework.is_rigid() }
 
-pub fn name_of(dots: [Int]) -> Text {
+pub fn letters_of(dots: [Int]) -> Text {
   dots.map(dot => "ABCDEFGHIJKLMNOPQRSTUVWXYZ"[dot..dot + 1]).join("")
 }
 
@@ -49,7 +49,7 @@ pub fn Referee.hear_undo(edit self) {
     return @prompt()
   }
 
-  @said.push("{cooks[last % 2]} takes back {names_of([@drawn[last].strand])}.")
+  @said.push("{cooks[last % 2]} takes back {strand_names([@drawn[last].strand])}.")
   @drawn = earlier.drawn
   @framework = earlier.framework
   @show_position()
@@ -61,9 +61,9 @@ fn Referee.accept(edit self, one: Dot, other: Dot) -> Strand? {
 
   strand = Strand { low: min(one, other), high: max(one, other) }
   if strand.high >= @dot_count {
-    @refuse("There's no dot {name_of([strand.high])} among these {@dot_count}.")
+    @refuse("There's no dot {letters_of([strand.high])} among these {@dot_count}.")
   } else if @drawn.any(held => held.strand == strand) {
-    @refuse("{names_of([strand])} has already been drawn.")
+    @refuse("{strand_names([strand])} has already been drawn.")
   } else {
     strand
   }
@@ -76,7 +76,7 @@ fn Referee.refuse(edit self, why: Str) -> Strand? {
 
 fn Referee.draw(edit self, strand: Strand) {
   cook = cooks[@drawn.size % 2]
-  opening = "{cook} draws {names_of([strand])}"
+  opening = "{cook} draws {strand_names([strand])}"
   was_held = @framework.holds(strand.low, strand.high)
   @framework.add(strand)
   @drawn.push(Held { strand, owner: nobody })
@@ -95,7 +95,9 @@ fn Referee.draw(edit self, strand: Strand) {
     }
 
     count = if won.size == 1 { "1 strand" } else { "{won.size} strands" }
-    @said.push("{opening}, and {name_of(group)} sets hard! That claims {count}: {names_of(won)}.")
+    @said.push(
+      "{opening}, and {letters_of(group)} sets hard! That claims {count}: {strand_names(won)}."
+    )
   }
 }
 
@@ -107,7 +109,7 @@ fn Referee.show_position(edit self) {
   pieces = @framework.piece_names().sorted_by(name => -name.size)
   if not pieces.is_empty() { @show_row("Pieces", pieces.join(", ")) }
 
-  letters = List.filled_by(@dot_count, dot => name_of([dot]))
+  letters = List.filled_by(@dot_count, dot => letters_of([dot]))
   hinges = letters.filter(letter => pieces.count(piece => piece.contains(letter)) > 1)
   if hinges.is_empty() { @show_row("Hinges", "none") }
   for letter in hinges {
@@ -127,7 +129,7 @@ fn Referee.show_ending(edit self) {
 
 fn Referee.show_strands(edit self, owner: Str) {
   strands = @strands_of(owner)
-  @show_row(owner, if strands.is_empty() { "0" } else { "{strands.size}: {names_of(strands)}" })
+  @show_row(owner, if strands.is_empty() { "0" } else { "{strands.size}: {strand_names(strands)}" })
 }
 
 fn Referee.show_row(edit self, label: Str, contents: Str) {
@@ -135,15 +137,15 @@ fn Referee.show_row(edit self, label: Str, contents: Str) {
 }
 
 fn Referee.prompt(edit self) {
-  @said.push("{cooks[@drawn.size % 2]}, join two dots from A to {name_of([@dot_count - 1])}:")
+  @said.push("{cooks[@drawn.size % 2]}, join two dots from A to {letters_of([@dot_count - 1])}:")
 }
 
 fn Referee.strands_of(self, owner: Str) -> List<Strand> {
   @drawn.filter(held => held.owner == owner).map(held => held.strand)
 }
 
-fn names_of(strands: [Strand]) -> Text {
-  strands.map(strand => name_of([strand.low, strand.high])).sorted().join(" ")
+fn strand_names(strands: [Strand]) -> Text {
+  strands.map(strand => letters_of([strand.low, strand.high])).sorted().join(" ")
 }
 
 // The rest is the coach's part.
@@ -157,7 +159,7 @@ pub fn Referee.hear_moves(edit self) {
       strands =
         rated.filter(each => each.0 == claims and each.0 - each.1 == net).map(each => each.2)
       label = "+{claims} -{claims - net}".replace("+0 -0", "Harmless")
-      if not strands.is_empty() { @show_row(label, names_of(strands)) }
+      if not strands.is_empty() { @show_row(label, strand_names(strands)) }
     }
   }
 
@@ -188,7 +190,7 @@ pub fn Referee.hear_hint(edit self, edit solved: Solved) {
     "With best play, {@cook_in(Int(worth < 0))} wins by {worth.abs()}."
   }
 
-  @said.push("Hint: {names_of([strand])}. {outlook}")
+  @said.push("Hint: {strand_names([strand])}. {outlook}")
   @prompt()
 }
 
@@ -200,9 +202,9 @@ pub fn Referee.give_review(edit self, edit solved: Solved) {
     (better, worth) = earlier.best_move(edit solved)
     loss = worth - earlier.worth_of(held.strand, edit solved)
     if loss > 0 {
-      made = "Turn {at + 1}: {cooks[at % 2]} drew {names_of([held.strand])}"
+      made = "Turn {at + 1}: {cooks[at % 2]} drew {strand_names([held.strand])}"
       verb = if @dot_count > 7 { "looked" } else { "was" }
-      @said.push("  {made}, but {names_of([better])} {verb} better by {loss}.")
+      @said.push("  {made}, but {strand_names([better])} {verb} better by {loss}.")
       is_flawless = false
     }
 

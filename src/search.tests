@@ -1,4 +1,4 @@
-import ./helpers { game_after, named, shuffled_strands }
+import ./helpers { SmallSheet, game_after, known_margins, named, shuffled_strands }
 
 // What a move gains, found by trying every line of play with nothing skipped.
 fn plain_gain(game: Game, strand: Strand, depth: Int) -> Int {
@@ -12,7 +12,6 @@ fn plain_best(game: Game, depth: Int) -> Int {
   legal.map(strand => plain_gain(game, strand, depth)).max() else 0
 }
 
-type SmallSheet = Int where 3 <= it <= 7
 type Depth = Int where 1 <= it <= 3
 
 test "the search finds as good a move as trying everything does" (
@@ -54,11 +53,9 @@ test "a search that runs out of trials still plays legal moves to the end" {
   }
 }
 
-// These margins were found by a separate exhaustive solver, which counted strands and had no
-// pebbles.
 test "best play on both sides gives Amber the known margin" {
   set_time_limit(120s)
-  (dot_count, margin) = each((3, 3), (4, -1), (5, -3), (6, 2), (7, 4))
+  (dot_count, margin) = each(known_margins)
   var game = Game(dot_count), rng = random.new(1)
   while not game.is_over() { _ = game.play(choose(game, unlimited_turns, edit rng)) }
   expect game.score(:amber) - game.score(:cocoa) == margin
