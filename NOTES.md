@@ -22,7 +22,6 @@ These are the ones that neither SPEC.md nor README.md gives.
 - Nobody may pass, and a claim earns no extra turn.
 - A strand that's drawn inside a rigid piece lies unclaimed until that piece grows, and is then claimed like any other.
 - Strands may cross, and a crossing isn't a joint.
-- A lone strand is listed as a piece, but it takes a group of three or more dots to make a claim.
 
 ### Typing and printing
 - Commands and letters may be in either case. A strand's letters may be in either order, with spaces, hyphens or commas between them.

@@ -1,18 +1,33 @@
 # The Caramel Cage
 
-A strand-drawing duel for the terminal. Two pastry cooks, Amber and Cocoa, take turns joining dots. Whoever stops a group from flexing claims its unclaimed strands, so try to leave only harmless moves. When the whole sheet is rigid, the cook with more strands wins. The computer judges rigidity by the pebble game, and after each turn lists the pieces that still hinge.
+The Caramel Cage is a game for two that you play in a terminal, against the computer or another person. Two pastry cooks, Amber and Cocoa, take turns joining dots on a sheet with straight strands of caramel, and score by making the web rigid.
+
+## The rules
+
+Think of the strands as stiff rods that can swing around the dots. A triangle keeps its shape, but a four-sided frame wobbles until it gets a diagonal.
+
+- A *group* is any set of dots. It's *rigid* if its strands stop it from flexing. Only the connections count, and not where the dots lie in the picture.
+- A *piece* is a rigid group that isn't part of a larger one. A lone strand is a piece too, but it takes three or more dots to score.
+- A *hinge* is a dot that two or more pieces share.
+
+Amber moves first, and on each turn a cook draws one new strand. If your strand stops a group from flexing, you *claim* all of that group's unclaimed strands, including the new one. Each is worth a point, and is yours for good, so try to leave your rival only harmless moves. The game ends when the whole sheet is rigid. The cook with more points wins, and equal scores are a tie.
 
 ## Playing
 
-    stet build
-    tmp/main                             # you against the computer, on 7 dots
-    tmp/main --dots 5 --cocoa human      # two people
-    tmp/main --dots 10 --cocoa master    # a harder game
-    tmp/main --amber master --seed 1     # watch two computers
-    tmp/main --review                    # see your mistakes when the game ends
+Build the program and start it. You'll play Amber against the computer, on 7 dots.
 
-Type two letters, such as `a c`, to draw a strand. You can also type `undo`, `board`, `help` or `quit`. Here's the second of those games after `ab`, `bc`, `cd`, `ad`, `de` and `ac`:
+```sh
+stet build
+tmp/main
+```
 
+On your turn, type two letters, such as `a c`, and press Enter to join those dots. You can also type `board` to see the sheet again, `help` for the rules, or `quit` to leave.
+
+This command types six moves for two people, and shows the end of what the game prints:
+
+```sh
+printf '%s\n' ab bc cd ad de ac | tmp/main --dots 5 --cocoa human | tail -n 19
+```
 ```
 Cocoa draws AC, and ABCD sets hard! That claims 5 strands: AB AC AD BC CD.
 
@@ -30,16 +45,35 @@ Cocoa draws AC, and ABCD sets hard! That claims 5 strands: AB AC AD BC CD.
   Unclaimed   1: DE
   Pieces      ABCD, DE
   Hinge at D  ABCD, DE
+
+Amber, join two dots from A to E:
+The cage is left unfinished: Amber 0, Cocoa 5.
 ```
 
-A sheet has 3 to 26 dots, though past a dozen the picture gets crowded, a strand can run through another dot's letter, and the help says to trust the lists. Either cook can be a `human`, an `apprentice` who grabs the most strands, a `chef` who also weighs your reply, or a `master` who thinks for about a second, or up to three on the largest sheets.
+The first four moves made a frame, and Cocoa's diagonal stiffened it. DE is dotted because it's unclaimed, and it can still swing around the hinge at D. The game is left unfinished because the input ran out.
+
+### Options
+
+| Option | What it does |
+|-|-|
+| `--dots 10` or `-n 10` | It sets the number of dots, from 3 to 26. |
+| `--amber chef`, `--cocoa human` | They say who plays each cook. Otherwise Amber is a `human`, and Cocoa is a `chef`. |
+| `--seed 1` | It makes the computer's choices repeatable. |
+| `--review` | It ends the game with the coach's review. |
+
+The computer has three strengths. An `apprentice` grabs the most strands, and a `chef` also weighs your reply. A `master` thinks for about a second, or up to three on the largest sheets.
 
 On some sheets, moving first or second counts for more than strength. On 7 dots, Amber can force a win, and on 9, a master as Amber lost all six games that were run against a chef. So for a fair match, play twice and swap sides, as with `--amber chef --cocoa human`.
 
-## Taking a move back
+On more than 12 dots, the picture gets crowded and a strand can run through another dot's letter, so trust the lists under it.
 
-`undo` takes back the last move, and you can type it again to go further back. Against the computer, it takes back the reply and your move before it:
+### Taking a move back
 
+Type `undo` to take back the last move, and type it again to go further back. Against the computer, it takes back the reply and your move before it:
+
+```sh
+printf '%s\n' ab undo | tmp/main --seed 1 | grep 'takes back'
+```
 ```
 Cocoa takes back DE.
 Amber takes back AB.
@@ -47,74 +81,63 @@ Amber takes back AB.
 
 The game then goes on as if those strands had never been drawn, so the same move gets the same reply. The computer's opening move stays. Claims are for good, so `undo` is refused if your move or the reply claimed anything.
 
-## The coach
+### Asking the coach
 
-You can ask the coach at any prompt, and it's still your turn afterward. `moves` lists what each move claims and gives away, `try AC` shows a move and the reply that claims most, and `hint` suggests a move. Here they are on 5 dots, after `ab`, `cd` and `bc`:
+You can ask the coach at any prompt, and it's still your turn afterward.
 
+- `moves` lists what each move would claim (+), and the most that a reply could claim (-).
+- `try AD` shows what that move would do, and the reply that claims most, which in a tie is the first alphabetically. If there would be nothing to claim, or the game would end, it says so.
+- `hint` suggests a move.
+
+```sh
+printf '%s\n' ab cd bc moves 'try ad' hint | tmp/main --dots 5 --cocoa human | tail -n 12
 ```
+```
+Cocoa, join two dots from A to E:
 What Cocoa would claim (+), and the most that Amber could claim next (-):
   +3 -2       AC BD
   +0 -3       AE BE CE DE
   +0 -5       AD
-
+Cocoa, join two dots from A to E:
 Suppose Cocoa draws AD. Nothing stiffens.
 Suppose Amber draws AC, and ABCD sets hard! That claims 5 strands: AB AC AD BC CD.
-
+Cocoa, join two dots from A to E:
 Hint: AC. With best play, Cocoa wins by 3.
+Cocoa, join two dots from A to E:
+The cage is left unfinished: Amber 0, Cocoa 0.
 ```
 
-On up to 7 dots a hint is perfect play. With `--review`, the game ends with a list of the moves, by either cook, that were worth less than the hint's. The slowest reviews that are known take a second or so.
+With `--review`, the game ends with a list of the moves, by either cook, that the coach rates below its hint.
 
-On more than 7 dots the coach looks only two turns ahead, so a move that the hint or the review prefers can turn out worse. There the review says that a move `looked better`, and not that it `was better`.
+On up to 7 dots, a hint is perfect play. On more, the coach looks only two turns ahead, so a move that the hint or the review prefers can turn out worse.
 
 ## What's proved
 
-The proofs are about the game's state, the answers that the coach works out, and when the output is flushed. Understanding what you type, printing the results and asking the right player each turn are only tested. So is that the program never crashes or hangs.
+The proofs cover the game's state and the answers that the program works out, but not how it reads or prints them. In them, "rigid" means Laman's condition, a rule for counting strands that src/laman.stet states.
 
-Here "rigid" means Laman's condition, which src/laman.stet states from the strands alone: a group of k dots is rigid if you can pick 2k - 3 of its strands so that no j of its dots, from two up, have more than 2j - 3 of the picked strands among them.
-
-The game:
-- The pieces are exactly the largest groups that the drawn strands hold rigid, whatever the order of play. The hinges are exactly the dots that they share.
-- A game starts with no strands, and the cooks alternate, Amber first. Until it's over, any new strand between two of the sheet's dots is accepted, and no other.
-- A refused move or a mistyped line leaves the game as it was, and the reason for a refusal is true.
-- No strand is on the sheet twice, and a move never removes one. A claim is never lost and never changes hands, by a move or by `undo`.
-- A cook who stiffens a piece gets all its unclaimed strands, and no others. The turn lists just those strands, and the cook's score goes up by that many.
-- Drawing a strand inside a rigid piece scores nothing.
-- The game is over exactly when the whole sheet is rigid. Until then, there's always a strand left to draw.
-- A score is one point for each claimed strand, and the final scores add up to the number of strands drawn. The higher one wins, and equal ones tie.
-- The computer only chooses legal moves, and correctly counts what each move that it tries would claim. That it picks a good one is only tested.
-
-The coach:
-- Asking the coach changes neither the game nor the random numbers that the computer uses.
-- `moves` lists each legal move once, with exactly what it would claim (+) and exactly the most that a reply could claim (-).
-- `try` shows what the move would really do, and the reply that claims most, taking the first alphabetically in a tie. It says that there's nothing to claim, or that the game would end, only when that's so.
-- A hint is a legal move. On more than 7 dots, it's the move with the highest (+) minus (-), again the first alphabetically in a tie. On up to 7 dots, that it's the best move and names the right winner and margin is only tested, as is `--review` on any sheet.
-
-Taking back:
-- If a person's move and any reply by the computer claimed nothing, `undo` takes them back. The game, the computer's random numbers and the earlier moves that can be taken back are then just as they were before that move.
-- A take-back names just the strands that went, newest first, and who drew each.
-- An `undo` that's refused changes nothing.
-
-Recording a game:
-- All that's been printed is flushed before the computer starts to choose a move, and before a hint or the review is worked out. That each turn is printed, and that the flush gets it to a pipe or a file, are only tested.
+- **Pieces.** The pieces are exactly the largest rigid groups, and the hinges are exactly the dots that they share.
+- **Turns.** The cooks alternate, Amber first. Any new strand on the sheet is accepted until the game ends, and no other. A refused move or a mistyped line changes nothing, and the reason for refusing a move is true.
+- **Claims.** A cook who stiffens a piece gets just its unclaimed strands, for a point each. A strand inside a rigid piece scores nothing. No claim is lost or changes hands, even by `undo`.
+- **The end.** The game ends exactly when the whole sheet is rigid, and until then there's a move to make. Each strand then counts once, and the higher score wins.
+- **The computer.** It chooses only legal moves, and correctly counts what each one that it tries would claim.
+- **The coach.** Asking it changes neither the game nor the computer's random numbers. The answers to `moves` and `try` are exact. A hint is legal, and on more than 7 dots it's the first move alphabetically with the highest (+) minus (-).
+- **Taking back.** If a move and any reply claimed nothing, `undo` restores the game and the computer's random numbers, and names just the strands that went. A refused `undo` changes nothing.
+- **Output.** All that's been printed is flushed before the computer, a hint or the review starts to think.
 
 ## What's only tested
 
-- That Laman's condition matches real rigidity, which is his theorem. The pieces are compared with linear algebra for all 32,768 webs on six dots, and for random ones on up to 26.
-- What's printed. In random two-person games on 3 to 26 dots, every announcement, list, refusal and verdict is compared with a plain referee that uses that algebra. The picture and the wrapping of long lists are tested on examples. Every strand on every sheet is drawn, to check that the help warns wherever one can run through a third dot's letter.
-- How well the computer plays: its search against one that skips nothing, how far ahead each strength looks, that a master wins as Amber on 7 dots against each of the computers, and that its search is never more than seven times as slow as in the opening.
-- That hints on up to 7 dots are perfect, so that following them ends at least as well as the first one said. In every position, counting as one those that differ only in the dots' names or in who has the claimed strands, each move's worth is compared with a plain solver that uses the algebra. Hints are also followed against every line of play.
-- The review, and the coach's wording. In random games on 3 to 9 dots, every answer and the review are compared with the plain referee's. In the computers' games on 3 to 12 dots, whatever the review states as a fact about the last five turns is compared with best play. The slowest known reviews are timed.
-- `undo` as it's typed and printed. Random two-person games on 3 to 9 dots are compared with the plain referee, and the openings of random games against an apprentice or a chef are played again without the strands that were taken back. That the review leaves those strands out is tested on examples.
-- That a game that's stopped while a master, a hint or the review is thinking has left every turn so far in a pipe or a file. test/stopped.sh stops the built program and reads its record.
-- Reading commands and options, quitting, and the exit codes, including 1 for input that can't be read.
-- Color on 16-color, 256-color and true-color terminals, and none in a pipe, on a dumb terminal or with NO_COLOR.
-- That nothing crashes or hangs.
+- **Real rigidity.** Laman's theorem isn't proved here. The pieces are compared with linear algebra for every web on six dots, and for random ones on up to 26.
+- **Reading and printing.** What's said in random two-person games is compared with a separate, plain referee. Commands, options, exit codes, the picture, color and asking the right player are tested on examples.
+- **How well the computer plays.** Its search is compared with one that skips nothing, and is timed.
+- **Hints on up to 7 dots.** The best move, the winner and the margin are compared with a plain solver's in every kind of position.
+- **The review.** It's compared with the plain referee's on up to 9 dots, and the slowest known reviews are timed.
+- **The record of a stopped game.** A script stops the program while it thinks, and finds every turn in a pipe or a file.
+- **Crashes and hangs.** No input is known to cause one. Some of the program's assumptions, such as that an index is in range, are checked as it runs, and it stops with a panic if one fails.
 
-## What's checked at run time
-
-The program stops with a panic, and doesn't play on, if the pebble game moves a pebble that isn't there, the computer is asked to move in a finished game, the coach is asked to judge a finished game or an illegal move, or an index or a sum is out of range. No input is known to cause that.
+To run all the checks, use `stet prove --thorough` and then `stet test --thorough --scripts`.
 
 ## The code
 
-In src/, `pebbles` judges rigidity, `lattice` keeps the pieces, `game` has the rules, `search` is the computer cook, `duel` keeps what `undo` goes back to, and `coach` gives the advice. `command` reads a line, `report`, `picture` and `canvas` make the output, and `main` runs the game. `laman` and proofs/ are only for the claims. NOTES.md has the choices that the spec left open.
+In src/, `pebbles` judges rigidity by the pebble game algorithm, `lattice` keeps the pieces, and `game` has the rules. `search` is the computer cook, `duel` keeps what `undo` goes back to, and `coach` gives the advice, with its parts in coach/. `command` reads a line, `report`, `picture` and `canvas` make the output, and `main` runs the game. `laman`, proofs/ and coach/terms.stet are only for the proofs.
+
+A module's tests are beside it. Those in src/scenes/ run the whole program on a simulated machine, with a file for each subject, and the scripts in test/ check speed and the built program. NOTES.md has the rules that must always hold, and the finer ones that this page leaves out.
